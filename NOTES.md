@@ -1,0 +1,15 @@
+# Notes
+
+## Open questions about the spec
+- **Is a key whose values all lack support disputed, or short of evidence?** Short of evidence, even if they tie. A key is disputed only once some value has the required support.
+- **Does a value with no rival need the lead?** Yes, and its lead is its whole support. If that's too little, the key is short of evidence, since nobody disputes it. This only arises when the required lead is above the required support.
+- **What if a group's members disagree?** The group counts once for each of their values, at the highest weight among the members that claim that value.
+- **Has an answer changed if only its support has?** No. It has changed if it goes between settled, disputed and short of evidence, or settles on another value.
+
+## Rules that must always hold
+1. A value is settled exactly when it has the required support and the required lead over every other value. A tie never settles.
+2. Sources that copy each other can't add up: a group counts once for a value, at its highest weight.
+3. An answer depends only on the current claims, weights and groups, and never on how or in what order they came about.
+4. Every key that has a claim is in exactly one list, the one for its current answer, and no other key is in any.
+5. Changing a source's weight revisits only that source's keys, and returns exactly those whose answer changed.
+6. A call changes only the claim, weight or group that it names, and a refused call changes nothing.
