@@ -1,6 +1,6 @@
 // Keeps each key in the list for its answer. The lists are the only record of the answers.
 
-import ./rule { Answer }
+import ./verdict { Answer }
 
 pub type Lists<K: Key + Copy + Owned, V: Key + Copy + Owned> {
   pub readonly settled: Map<K, V>,
