@@ -16,6 +16,9 @@ pub type Answer<V> = verdict.Answer<V>
 // Sources that name the same group aren't independent. One with no group stands alone.
 pub data Source { weight: Weight, group: Text? }
 
+// A key whose answer has changed. A change in support alone doesn't count.
+pub data Change<K, V> { key: K, before: Answer<V>, after: Answer<V> }
+
 // Each case holds the source's name.
 pub type SourceError = unknown(Text) | duplicate(Text)
 
@@ -34,11 +37,14 @@ pub type Agreement<K: Key + Copy + Owned, V: Key + Copy + Owned> {
 
   // The value that each source claims for each key. A key is removed with its last claim.
   claims: Map<K, Map<Text, V>>,
+
+  // The keys that each source has a claim about, so that a change to it can skip all the others.
+  keys_by_source: Map<Text, Set<K>>,
   lists: Lists<K, V>,
 }
 
 pub fn Agreement.new(rule: Rule) -> Agreement<K, V> {
-  Agreement { rule, sources: Map(), claims: Map(), lists: Lists.new() }
+  Agreement { rule, sources: Map(), claims: Map(), keys_by_source: Map(), lists: Lists.new() }
 }
 
 // A source has to be added before it's used, so that a misspelled name can't become a second voice.
@@ -46,12 +52,45 @@ pub fn Agreement.add_source(edit self, name: Str, weight: Weight, group: Str? = 
     fails SourceError {
   if @sources.has(name) { fail :duplicate(name) }
   @sources[name] = Source { weight, group }
+  @keys_by_source[name] = Set()
+}
+
+// Changes a source's weight, and returns the keys whose answer changed, in no particular order.
+pub fn Agreement.set_weight(edit self, source: Str, weight: Weight) -> List<Change<K, V>>
+    fails SourceError {
+  current = @sources.get(source) else fail :unknown(source)
+  @replace_source(source, Source { ..current, weight })
+}
+
+// Moves a source to a group, or with none makes it independent. It returns what set_weight does.
+pub fn Agreement.set_group(edit self, source: Str, group: Str?) -> List<Change<K, V>>
+    fails SourceError {
+  current = @sources.get(source) else fail :unknown(source)
+  @replace_source(source, Source { ..current, group })
+}
+
+// Its group's other members may count for more or less now, but only for a value that this source
+// claims too. So no other key's answer can change.
+fn Agreement.replace_source(edit self, name: Str, take source: Source) -> List<Change<K, V>> {
+  @sources[name] = source
+  var changes = List<Change<K, V>>()
+  for key in @keys_by_source[name] {
+    before = @lists.get(key) else panic("a key that has a claim is in a list")
+    after = answer_for(@claims[key], @sources, @rule)
+    if after != before {
+      @lists.set(key, after)
+      changes.push(Change { key, before, after })
+    }
+  }
+
+  changes
 }
 
 // Records a source's claim about a key, in place of any that it made before.
 pub fn Agreement.submit(edit self, source: Str, key: K, take value: V) fails SourceError {
   if not @sources.has(source) { fail :unknown(source) }
   @claims.get_or_insert(key, Map()).set(source, value)
+  @keys_by_source[source].add(key)
   @lists.set(key, answer_for(@claims[key], @sources, @rule))
 }
 
@@ -60,6 +99,7 @@ pub fn Agreement.withdraw(edit self, source: Str, key: K) fails SourceError {
   if not @sources.has(source) { fail :unknown(source) }
   edit claims = @claims.get(key) else return
   if claims.swap_remove(source) is none { return }
+  @keys_by_source[source].swap_remove(key)
   if claims.is_empty() {
     @claims.swap_remove(key)
     @lists.set(key, none)

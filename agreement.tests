@@ -71,10 +71,58 @@ test "withdrawing a claim that wasn't made changes nothing" {
   expect grams == before
 }
 
+test "a new weight returns the keys whose answer changed, and not those whose support did" {
+  var grams = catalogs()
+  for key in ["bolt", "nut"] { grams.submit("corey", key, 40) }
+  grams.submit("dunn", "nut", 40)
+  grams.submit("acme", "washer", 2)
+  expect grams.set_weight("corey", 4)
+    == [Change { key: "bolt", before: :short_of_evidence, after: :settled(40) }]
+  expect grams.set_weight("corey", 4).is_empty()
+}
+
+test "settling on another value is a change" {
+  var grams = catalogs()
+  grams.submit("dunn", "bolt", 40)
+  grams.submit("corey", "bolt", 42)
+  expect grams.set_weight("corey", 6)
+    == [Change { key: "bolt", before: :settled(40), after: :settled(42) }]
+}
+
+test "when a group's strongest member is lowered, the next one counts" {
+  var grams = catalogs()
+  for source in ["acme", "bolton", "corey"] { grams.submit(source, "bolt", 40) }
+  expect grams.set_weight("acme", 0).is_empty()
+  expect grams.set_weight("bolton", 1)
+    == [Change { key: "bolt", before: :settled(40), after: :short_of_evidence }]
+}
+
+test "a source that leaves its group counts for itself, until it joins again" {
+  var grams = catalogs()
+  for source in ["acme", "bolton"] { grams.submit(source, "bolt", 40) }
+  expect grams.set_group("bolton", none)
+    == [Change { key: "bolt", before: :short_of_evidence, after: :settled(40) }]
+  expect grams.set_group("bolton", "feed")
+    == [Change { key: "bolt", before: :settled(40), after: :short_of_evidence }]
+}
+
+// Revisiting a key would correct the wrong answer that's planted here.
+test "a new weight doesn't revisit a key that the source has no claim about" {
+  var grams = catalogs()
+  for key in ["bolt", "nut"] { grams.submit("bolton", key, 40) }
+  grams.submit("acme", "bolt", 40)
+  grams.withdraw("acme", "bolt")
+  for key in ["bolt", "nut"] { grams.lists.set(key, :disputed) }
+  expect grams.set_weight("acme", 9).is_empty()
+  expect grams.disputed().size == 2
+}
+
 test "an unknown or duplicate source is refused, and changes nothing" {
   var grams = catalogs()
   expect grams.submit("acne", "bolt", 40) fails :unknown("acne")
   expect grams.withdraw("acne", "bolt") fails :unknown("acne")
+  expect grams.set_weight("acne", 9) fails :unknown("acne")
+  expect grams.set_group("acne", "feed") fails :unknown("acne")
   expect grams.add_source("acme", 9) fails :duplicate("acme")
   expect grams == catalogs()
 }
