@@ -125,6 +125,15 @@ pub fn Agreement.claim_by(self, source: Str, key: K) -> read V? {
   (try @claims.get(key)).get(source)
 }
 
+// Returns the value that each source claims for a key, by the source's name.
+pub fn Agreement.claims_about(self, key: K) -> Map<Text, V> { @claims.get(key) else Map() }
+
+// Returns the support of each value that's claimed for a key, which is what its answer rests on.
+pub fn Agreement.support(self, key: K) -> Map<V, Support> {
+  claims = @claims.get(key) else return Map()
+  votes.tally(votes_for(claims, @sources))
+}
+
 fn answer_for<V: Key + Copy + Owned>(
   claims: Map<Text, V>,
   sources: Map<Text, Source>,

@@ -117,6 +117,15 @@ test "a new weight doesn't revisit a key that the source has no claim about" {
   expect grams.disputed().size == 2
 }
 
+test "a dispute can be explained by its claims and their support" {
+  var grams = catalogs()
+  for source in ["acme", "bolton"] { grams.submit(source, "bolt", 40) }
+  grams.submit("dunn", "bolt", 42)
+  expect grams.claims_about("bolt") == Map.of_pairs([("acme", 40), ("bolton", 40), ("dunn", 42)])
+  expect grams.support("bolt") == Map.of_pairs([(40, 3), (42, 4)])
+  expect grams.claims_about("nut").is_empty() and grams.support("nut").is_empty()
+}
+
 test "an unknown or duplicate source is refused, and changes nothing" {
   var grams = catalogs()
   expect grams.submit("acne", "bolt", 40) fails :unknown("acne")
