@@ -1,0 +1,27 @@
+import system { FakeLog, FakeStdout }
+
+test "the bolt's weight follows the evidence" {
+  var stdout = FakeStdout.new()
+  code = with Console = edit stdout, Log = FakeLog.new() { main() }
+  expect code == 0
+  expect stdout.out.utf8_lossy() == """
+    From the three catalogs:
+      bolt: 40 g
+      nut: 12 g
+      washer: short of evidence
+    Bolton copies Acme:
+      bolt: 40 g -> disputed
+    That leaves:
+      nut: 12 g
+      bolt: disputed (40 g has 3, 42 g has 2)
+      washer: short of evidence
+    Corey weighs its own parts:
+      bolt: disputed -> 42 g
+      washer: short of evidence -> 3 g
+    Corey withdraws its bolt:
+      nut: 12 g
+      bolt: 40 g
+      washer: 3 g
+
+    """
+}
