@@ -12,8 +12,30 @@ pub data Vote<V: Key + Copy + Owned> { value: V, weight: Weight, group: Text? = 
 // Returns the support of each value that has a vote. A group counts once for a value, at the
 // highest weight among its votes for that value.
 pub fn tally<V: Key + Copy + Owned>(votes: [Vote<V>]) -> Map<V, Support> {
+  claim every value: V { result.has(value) == votes.any(vote => vote.value == value) }
+  claim every value: V { (result.get(value) else 0) == support(votes, value) }
+
   var totals = Map<V, Support>(), counted = Map<(V, Text), Weight>()
-  for vote in votes {
+  for at, vote in votes {
+    invariant every value: V {
+      totals.has(value) == votes[..at].any(done => done.value == value)
+    }
+
+    invariant every value: V { (totals.get(value) else 0) == support(votes[..at], value) }
+    invariant every value: V {
+      every group: Text {
+        (counted.get((value, group)) else 0) == highest_weight(votes[..at], value, group)
+      }
+    }
+
+    prove votes[..at + 1] == votes[..at] + [vote]
+    prove every value: V {
+      support(votes[..at + 1], value)
+        == support(votes[..at], value) + added_by(vote, votes[..at], value)
+    } by {
+      one_more_vote(votes[..at], vote, value)
+    }
+
     var gain = vote.weight
     if vote.group is some(group) {
       edit highest = counted.get_or_insert((vote.value, group), 0)
@@ -25,4 +47,72 @@ pub fn tally<V: Key + Copy + Owned>(votes: [Vote<V>]) -> Map<V, Support> {
   }
 
   totals
+}
+
+// The claims are written in terms of these definitions, which are never compiled.
+
+// The weights of a value's independent votes, plus each group's highest weight for it.
+pub spec fn support<V: Key + Copy + Owned>(votes: [Vote<V>], value: V) -> Int {
+  opaque
+
+  claim result >= 0
+
+  votes.sum(vote => if vote.value == value and vote.group is none { vote.weight } else { 0 })
+    + groups(votes).sum(group => highest_weight(votes, value, group))
+}
+
+// The groups that the votes name, once each.
+spec fn groups<V: Key + Copy + Owned>(votes: [Vote<V>]) -> [Text] {
+  claim every group: Text { result.has(group) == votes.any(vote => vote.group == group) }
+  claim every i in 0..result.size {
+    every j in 0..i { result[i] != result[j] }
+  }
+
+  last = votes.last() else return []
+  earlier = groups(votes[..votes.size - 1])
+  if last.group is some(group) and not earlier.has(group) { earlier + [group] } else { earlier }
+}
+
+spec fn highest_weight<V: Key + Copy + Owned>(votes: [Vote<V>], value: V, group: Text) -> Int {
+  claim result >= 0
+  claim every vote in votes {
+    if vote.value == value and vote.group == group { vote.weight <= result }
+  }
+
+  claim result == 0 or any vote in votes {
+    vote.value == value and vote.group == group and vote.weight == result
+  }
+
+  last = votes.last() else return 0
+  earlier = highest_weight(votes[..votes.size - 1], value, group)
+  if last.value == value and last.group == group { max(earlier, last.weight) } else { earlier }
+}
+
+spec fn added_by<V: Key + Copy + Owned>(vote: Vote<V>, earlier: [Vote<V>], value: V) -> Int {
+  if vote.value != value { return 0 }
+  group = vote.group else return vote.weight
+  max(vote.weight - highest_weight(earlier, value, group), 0)
+}
+
+proof fn one_more_vote<V: Key + Copy + Owned>(votes: [Vote<V>], vote: Vote<V>, value: V) {
+  claim support(votes + [vote], value) == support(votes, value) + added_by(vote, votes, value)
+
+  all = votes + [vote]
+  unfold support(all, value)
+  unfold support(votes, value)
+  prove all[..all.size - 1] == votes
+  if vote.group is some(named) and groups(votes).find(named) is some(at) {
+    sum_differs_at(
+      groups(votes),
+      at,
+      group => highest_weight(all, value, group),
+      group => highest_weight(votes, value, group),
+    )
+  } else {
+    sum_same(
+      groups(votes),
+      group => highest_weight(all, value, group),
+      group => highest_weight(votes, value, group),
+    )
+  }
 }
