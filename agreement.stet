@@ -139,7 +139,7 @@ fn answer_for<V: Key + Copy + Owned>(
   sources: Map<Text, Source>,
   rule: Rule,
 ) -> Answer<V> {
-  verdict.decide(votes.tally(votes_for(claims, sources)), rule)
+  verdict.decide(votes_for(claims, sources), rule)
 }
 
 fn votes_for<V: Key + Copy + Owned>(

@@ -1,8 +1,7 @@
 // Each value is the position of its support in the list.
 fn answer(supports: [Int], support: Threshold, lead: Threshold) -> Answer<Int> {
-  var totals = Map<Int, Support>()
-  for value, total in supports { totals[value] = total }
-  decide(totals, Rule { support, lead })
+  ballots = List.filled_by(supports.size, value => Vote { value, weight: supports[value] })
+  decide(ballots, Rule { support, lead })
 }
 
 test "a value settles with exactly the required support and lead" {
