@@ -42,6 +42,20 @@ pub type Agreement<K: Key + Copy + Owned, V: Key + Copy + Owned> {
   keys_by_source: Map<Text, Set<K>>,
   lists: Lists<K, V>,
 }
+  claim every name: Text { @sources.has(name) == @keys_by_source.has(name) }
+
+  // A source is indexed under exactly the keys that it has a claim about.
+  claim every name: Text {
+    every key: K {
+      (@claims.get(key) is some(claims) and claims.has(name))
+        == (@keys_by_source.get(name) is some(keys) and keys.has(key))
+    }
+  }
+
+  // The lists are never out of date.
+  claim every key: K {
+    is_current(@lists.get(key), @claims.get(key), @sources, @rule)
+  }
 
 pub fn Agreement.new(rule: Rule) -> Agreement<K, V> {
   Agreement { rule, sources: Map(), claims: Map(), keys_by_source: Map(), lists: Lists.new() }
@@ -51,8 +65,14 @@ pub fn Agreement.new(rule: Rule) -> Agreement<K, V> {
 pub fn Agreement.add_source(edit self, name: Str, weight: Weight, group: Str? = none)
     fails SourceError {
   if @sources.has(name) { fail :duplicate(name) }
+  spec earlier = @sources
   @sources[name] = Source { weight, group }
   @keys_by_source[name] = Set()
+  prove every _, claims in @claims {
+    identical(current_votes(claims, @sources), current_votes(claims, earlier))
+  } by {
+    other_sources_are_ignored(claims, earlier, @sources)
+  }
 }
 
 // Changes a source's weight, and returns the keys whose answer changed, in no particular order.
@@ -72,9 +92,29 @@ pub fn Agreement.set_group(edit self, source: Str, group: Str?) -> List<Change<K
 // Its group's other members may count for more or less now, but only for a value that this source
 // claims too. So no other key's answer can change.
 fn Agreement.replace_source(edit self, name: Str, take source: Source) -> List<Change<K, V>> {
+  require @sources.has(name)
+
+  spec earlier = @sources
   @sources[name] = source
+  prove every _, claims in @claims {
+    if not claims.has(name) {
+      identical(current_votes(claims, @sources), current_votes(claims, earlier))
+    }
+  } by {
+    other_sources_are_ignored(claims, earlier, @sources)
+  }
+
   var changes = List<Change<K, V>>()
-  for key in @keys_by_source[name] {
+  keys = @keys_by_source[name]
+  for key in keys {
+    invariant every other: K {
+      if _rest.has(other) {
+        @lists.get(other) == (old @lists).get(other)
+      } else {
+        is_current(@lists.get(other), @claims.get(other), @sources, @rule)
+      }
+    }
+
     before = @lists.get(key) else panic("a key that has a claim is in a list")
     after = answer_for(@claims[key], @sources, @rule)
     if after != before {
@@ -139,6 +179,8 @@ fn answer_for<V: Key + Copy + Owned>(
   sources: Map<Text, Source>,
   rule: Rule,
 ) -> Answer<V> {
+  claim verdict.is_right(result, current_votes(claims, sources), rule)
+
   verdict.decide(votes_for(claims, sources), rule)
 }
 
@@ -146,9 +188,52 @@ fn votes_for<V: Key + Copy + Owned>(
   claims: Map<Text, V>,
   sources: Map<Text, Source>,
 ) -> List<Vote<V>> {
+  claim identical(result, current_votes(claims, sources))
+
   claims.map((name, value) => Vote {
     value,
     weight: sources[name].weight,
     group: sources[name].group,
   })
+}
+
+// The claims are written in terms of these definitions, which are never compiled.
+
+spec fn is_current<V: Key + Copy + Owned>(
+  listed: Answer<V>?,
+  claims: Map<Text, V>?,
+  sources: Map<Text, Source>,
+  rule: Rule,
+) -> Bool {
+  made = claims else return listed is none
+  not made.is_empty()
+    and listed is some(answer)
+    and verdict.is_right(answer, current_votes(made, sources), rule)
+}
+
+spec fn current_votes<V: Key + Copy + Owned>(
+  claims: Map<Text, V>,
+  sources: Map<Text, Source>,
+) -> [Vote<V>] {
+  claims.entry_list().map(entry => vote_by(sources.get(entry.key), entry.value))
+}
+
+spec fn vote_by<V: Key + Copy + Owned>(source: Source?, value: V) -> Vote<V> {
+  known = source else return Vote { value, weight: 0 }
+  Vote { value, weight: known.weight, group: known.group }
+}
+
+proof fn other_sources_are_ignored<V: Key + Copy + Owned>(
+  claims: Map<Text, V>,
+  a: Map<Text, Source>,
+  b: Map<Text, Source>,
+) {
+  require every name, _ in claims { a.get(name) == b.get(name) }
+  claim identical(current_votes(claims, a), current_votes(claims, b))
+
+  map_same(
+    claims.entry_list(),
+    entry => vote_by(a.get(entry.key), entry.value),
+    entry => vote_by(b.get(entry.key), entry.value),
+  )
 }

@@ -7,6 +7,9 @@ pub type Lists<K: Key + Copy + Owned, V: Key + Copy + Owned> {
   pub readonly disputed: Set<K>,
   pub readonly short_of_evidence: Set<K>,
 }
+  // No key is in two lists.
+  claim every key, _ in @settled { not @disputed.has(key) and not @short_of_evidence.has(key) }
+  claim every key in @disputed { not @short_of_evidence.has(key) }
 
 pub fn Lists.new() -> Lists<K, V> {
   Lists { settled: Map(), disputed: Set(), short_of_evidence: Set() }
@@ -21,6 +24,9 @@ pub fn Lists.get(self, key: K) -> Answer<V>? {
 
 // Moves a key to the list for an answer, or with none takes it out of the lists.
 pub fn Lists.set(edit self, key: K, answer: Answer<V>?) {
+  claim @get(key) == answer
+  claim every other: K { other == key or @get(other) == (old self).get(other) }
+
   if answer is some(:settled(value)) { @settled.set(key, value) } else { @settled.swap_remove(key) }
   if answer is some(:disputed) { @disputed.add(key) } else { @disputed.swap_remove(key) }
   if answer is some(:short_of_evidence) {
