@@ -58,12 +58,23 @@ pub type Agreement<K: Key + Copy + Owned, V: Key + Copy + Owned> {
   }
 
 pub fn Agreement.new(rule: Rule) -> Agreement<K, V> {
+  claim result.rule == rule and result.sources.is_empty() and result.claims.is_empty()
+
   Agreement { rule, sources: Map(), claims: Map(), keys_by_source: Map(), lists: Lists.new() }
 }
 
 // A source has to be added before it's used, so that a misspelled name can't become a second voice.
 pub fn Agreement.add_source(edit self, name: Str, weight: Weight, group: Str? = none)
     fails SourceError {
+  claim fails == (old @sources).has(name)
+  claim if succeeds {
+    @source(name) is some(added) and added.weight == weight and added.group == group
+  } else {
+    identical(self, old self)
+  }
+
+  claim only_source_changed(old self, self, name)
+
   if @sources.has(name) { fail :duplicate(name) }
   spec earlier = @sources
   @sources[name] = Source { weight, group }
@@ -78,6 +89,17 @@ pub fn Agreement.add_source(edit self, name: Str, weight: Weight, group: Str? = 
 // Changes a source's weight, and returns the keys whose answer changed, in no particular order.
 pub fn Agreement.set_weight(edit self, source: Str, weight: Weight) -> List<Change<K, V>>
     fails SourceError {
+  claim fails == not (old @sources).has(source)
+  claim if succeeds {
+    @sources[source].weight == weight
+      and @sources[source].group == (old @sources)[source].group
+      and are_the_changes(result, old self, self)
+  } else {
+    identical(self, old self)
+  }
+
+  claim only_source_changed(old self, self, source)
+
   current = @sources.get(source) else fail :unknown(source)
   @replace_source(source, Source { ..current, weight })
 }
@@ -85,6 +107,17 @@ pub fn Agreement.set_weight(edit self, source: Str, weight: Weight) -> List<Chan
 // Moves a source to a group, or with none makes it independent. It returns what set_weight does.
 pub fn Agreement.set_group(edit self, source: Str, group: Str?) -> List<Change<K, V>>
     fails SourceError {
+  claim fails == not (old @sources).has(source)
+  claim if succeeds {
+    @sources[source].group == group
+      and @sources[source].weight == (old @sources)[source].weight
+      and are_the_changes(result, old self, self)
+  } else {
+    identical(self, old self)
+  }
+
+  claim only_source_changed(old self, self, source)
+
   current = @sources.get(source) else fail :unknown(source)
   @replace_source(source, Source { ..current, group })
 }
@@ -93,6 +126,8 @@ pub fn Agreement.set_group(edit self, source: Str, group: Str?) -> List<Change<K
 // claims too. So no other key's answer can change.
 fn Agreement.replace_source(edit self, name: Str, take source: Source) -> List<Change<K, V>> {
   require @sources.has(name)
+  claim @source(name) == old source and only_source_changed(old self, self, name)
+  claim are_the_changes(result, old self, self)
 
   spec earlier = @sources
   @sources[name] = source
@@ -115,6 +150,25 @@ fn Agreement.replace_source(edit self, name: Str, take source: Source) -> List<C
       }
     }
 
+    invariant every other: K {
+      keys.has(other) or @lists.get(other) == (old @lists).get(other)
+    }
+
+    invariant every change in changes {
+      not _rest.has(change.key)
+        and change.before != change.after
+        and (old @lists).get(change.key) == change.before
+        and @lists.get(change.key) == change.after
+    }
+
+    invariant every other: K {
+      @lists.get(other) == (old @lists).get(other) or changes.any(change => change.key == other)
+    }
+
+    invariant every i in 0..changes.size {
+      every j in 0..i { changes[i].key != changes[j].key }
+    }
+
     before = @lists.get(key) else panic("a key that has a claim is in a list")
     after = answer_for(@claims[key], @sources, @rule)
     if after != before {
@@ -128,6 +182,10 @@ fn Agreement.replace_source(edit self, name: Str, take source: Source) -> List<C
 
 // Records a source's claim about a key, in place of any that it made before.
 pub fn Agreement.submit(edit self, source: Str, key: K, take value: V) fails SourceError {
+  claim fails == not (old @sources).has(source)
+  claim if succeeds { @claim_by(source, key) == old value } else { identical(self, old self) }
+  claim only_claim_changed(old self, self, source, key)
+
   if not @sources.has(source) { fail :unknown(source) }
   @claims.get_or_insert(key, Map()).set(source, value)
   @keys_by_source[source].add(key)
@@ -136,6 +194,10 @@ pub fn Agreement.submit(edit self, source: Str, key: K, take value: V) fails Sou
 
 // Takes back a source's claim about a key, if it has one.
 pub fn Agreement.withdraw(edit self, source: Str, key: K) fails SourceError {
+  claim fails == not (old @sources).has(source)
+  claim if succeeds { @claim_by(source, key) is none } else { identical(self, old self) }
+  claim only_claim_changed(old self, self, source, key)
+
   if not @sources.has(source) { fail :unknown(source) }
   edit claims = @claims.get(key) else return
   if claims.swap_remove(source) is none { return }
@@ -198,6 +260,47 @@ fn votes_for<V: Key + Copy + Owned>(
 }
 
 // The claims are written in terms of these definitions, which are never compiled.
+
+spec fn only_source_changed<K: Key + Copy + Owned, V: Key + Copy + Owned>(
+  before: Agreement<K, V>,
+  after: Agreement<K, V>,
+  name: Str,
+) -> Bool {
+  after.rule == before.rule
+    and identical(after.claims, before.claims)
+    and every other: Text { other == name or after.source(other) == before.source(other) }
+}
+
+spec fn only_claim_changed<K: Key + Copy + Owned, V: Key + Copy + Owned>(
+  before: Agreement<K, V>,
+  after: Agreement<K, V>,
+  source: Str,
+  key: K,
+) -> Bool {
+  after.rule == before.rule and identical(after.sources, before.sources) and every name: Text {
+    every other: K {
+      (name == source and other == key)
+        or after.claim_by(name, other) == before.claim_by(name, other)
+    }
+  }
+}
+
+// Each key whose answer changed is there once, with both its answers, and no other key is there.
+spec fn are_the_changes<K: Key + Copy + Owned, V: Key + Copy + Owned>(
+  changes: [Change<K, V>],
+  before: Agreement<K, V>,
+  after: Agreement<K, V>,
+) -> Bool {
+  (every key: K {
+    changes.any(change => change.key == key) == (after.answer(key) != before.answer(key))
+  })
+    and (every change in changes {
+      change.before == before.answer(change.key) and change.after == after.answer(change.key)
+    })
+    and every i in 0..changes.size {
+      every j in 0..i { changes[i].key != changes[j].key }
+    }
+}
 
 spec fn is_current<V: Key + Copy + Owned>(
   listed: Answer<V>?,
