@@ -340,3 +340,41 @@ proof fn other_sources_are_ignored<V: Key + Copy + Owned>(
     entry => vote_by(b.get(entry.key), entry.value),
   )
 }
+
+// Two maps give the same answer for a key if they have the same rule, the same claims about that
+// key, and the same weights and groups for the sources of those claims, however each came to be.
+pub proof fn history_is_ignored<K: Key + Copy + Owned, V: Key + Copy + Owned>(
+  a: Agreement<K, V>,
+  b: Agreement<K, V>,
+  key: K,
+) {
+  require a.rule == b.rule
+  require every name: Text { a.claim_by(name, key) == b.claim_by(name, key) }
+  require every name: Text {
+    a.claim_by(name, key) is none or a.source(name) == b.source(name)
+  }
+
+  claim a.answer(key) == b.answer(key)
+
+  prove if a.claims.get(key) is some(left) { b.claim_by(left.key_at(0), key) is not none }
+  prove if b.claims.get(key) is some(right) { a.claim_by(right.key_at(0), key) is not none }
+
+  if a.claims.get(key) is some(left) and b.claims.get(key) is some(right) {
+    prove every name: Text { left.get(name) == right.get(name) }
+    prove left == right
+    other_sources_are_ignored(right, a.sources, b.sources)
+    permutation_of_equal_maps(left, right)
+    permutation_map(
+      left.entry_list(),
+      right.entry_list(),
+      entry => vote_by(a.sources.get(entry.key), entry.value),
+    )
+    ours = current_votes(left, a.sources)
+    theirs = current_votes(right, b.sources)
+    prove every value: V { votes.support(ours, value) == votes.support(theirs, value) } by {
+      votes.order_is_ignored(ours, theirs, value)
+    }
+
+    verdict.one_right_answer(ours, theirs, a.rule, a.answer(key), b.answer(key))
+  }
+}

@@ -84,3 +84,16 @@ spec fn is_contested<V: Key + Copy + Owned>(votes: [Vote<V>], rule: Rule) -> Boo
       and any rival: V { rival != value and support(votes, rival) > 0 }
   }
 }
+
+// Votes that give each value the same support have only one right answer between them.
+pub proof fn one_right_answer<V: Key + Copy + Owned>(
+  a: [Vote<V>],
+  b: [Vote<V>],
+  rule: Rule,
+  first: Answer<V>,
+  second: Answer<V>,
+) {
+  require every value: V { support(a, value) == support(b, value) }
+  require is_right(first, a, rule), is_right(second, b, rule)
+  claim first == second
+}

@@ -116,3 +116,59 @@ proof fn one_more_vote<V: Key + Copy + Owned>(votes: [Vote<V>], vote: Vote<V>, v
     )
   }
 }
+
+pub proof fn order_is_ignored<V: Key + Copy + Owned>(a: [Vote<V>], b: [Vote<V>], value: V) {
+  require is_permutation(a, b)
+  claim support(a, value) == support(b, value)
+
+  unfold support(a, value)
+  unfold support(b, value)
+  permutation_has_same_items(a, b)
+  permutation_sum(a, b, vote => if vote.value == value and vote.group is none {
+    vote.weight
+  } else {
+    0
+  })
+
+  prove every group: Text { groups(a).count_of(group) == groups(b).count_of(group) } by {
+    named_once(a, group)
+    named_once(b, group)
+  }
+
+  permutation_sum(groups(a), groups(b), group => highest_weight(a, value, group))
+  sum_same(
+    groups(b),
+    group => highest_weight(a, value, group),
+    group => highest_weight(b, value, group),
+  )
+}
+
+proof fn named_once<V: Key + Copy + Owned>(votes: [Vote<V>], group: Text) {
+  claim groups(votes).count_of(group) == if groups(votes).has(group) { 1 } else { 0 }
+
+  if votes.size > 0 { named_once(votes[..votes.size - 1], group) }
+}
+
+// However many sources copy one another, they can't give a value more than one of them could.
+pub proof fn copies_never_add_up<V: Key + Copy + Owned>(
+  votes: [Vote<V>],
+  value: V,
+  group: Text,
+  most: Weight,
+) {
+  require every vote in votes {
+    if vote.value == value { vote.group == group and vote.weight <= most }
+  }
+
+  claim support(votes, value) == highest_weight(votes, value, group)
+  claim support(votes, value) <= most
+
+  if votes.last() is some(last) {
+    earlier = votes[..votes.size - 1]
+    copies_never_add_up(earlier, value, group, most)
+    one_more_vote(earlier, last, value)
+    prove earlier + [last] == votes
+  } else {
+    unfold support(votes, value)
+  }
+}
