@@ -211,14 +211,34 @@ pub fn Agreement.withdraw(edit self, source: Str, key: K) fails SourceError {
 }
 
 // A key that has no claims is short of evidence, though it isn't in that list.
-pub fn Agreement.answer(self, key: K) -> Answer<V> { @lists.get(key) else :short_of_evidence }
+pub fn Agreement.answer(self, key: K) -> Answer<V> {
+  claim verdict.is_right(result, @votes_about(key), @rule)
+
+  @lists.get(key) else :short_of_evidence
+}
 
 // Each key that has a claim is in one of these three lists, which are in no particular order.
-pub fn Agreement.settled(self) -> read Map<K, V> { @lists.settled }
+pub fn Agreement.settled(self) -> read Map<K, V> {
+  claim every key: K {
+    if @answer(key) is :settled(value) { result.get(key) == value } else { not result.has(key) }
+  }
 
-pub fn Agreement.disputed(self) -> read Set<K> { @lists.disputed }
+  @lists.settled
+}
 
-pub fn Agreement.short_of_evidence(self) -> read Set<K> { @lists.short_of_evidence }
+pub fn Agreement.disputed(self) -> read Set<K> {
+  claim every key: K { result.has(key) == (@answer(key) is :disputed) }
+
+  @lists.disputed
+}
+
+pub fn Agreement.short_of_evidence(self) -> read Set<K> {
+  claim every key: K {
+    result.has(key) == (@answer(key) is :short_of_evidence and @votes_about(key).size > 0)
+  }
+
+  @lists.short_of_evidence
+}
 
 pub fn Agreement.source(self, name: Str) -> read Source? { @sources.get(name) }
 
@@ -232,6 +252,10 @@ pub fn Agreement.claims_about(self, key: K) -> Map<Text, V> { @claims.get(key) e
 
 // Returns the support of each value that's claimed for a key, which is what its answer rests on.
 pub fn Agreement.support(self, key: K) -> Map<V, Support> {
+  claim every value: V {
+    (result.get(value) else 0) == votes.support(@votes_about(key), value)
+  }
+
   claims = @claims.get(key) else return Map()
   votes.tally(votes_for(claims, @sources))
 }
@@ -312,6 +336,12 @@ spec fn is_current<V: Key + Copy + Owned>(
   not made.is_empty()
     and listed is some(answer)
     and verdict.is_right(answer, current_votes(made, sources), rule)
+}
+
+// The current claims about a key, each with its source's current weight and group.
+spec fn Agreement.votes_about(self, key: K) -> [Vote<V>] {
+  claims = @claims.get(key) else return []
+  current_votes(claims, @sources)
 }
 
 spec fn current_votes<V: Key + Copy + Owned>(
