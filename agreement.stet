@@ -3,6 +3,8 @@
 
 pub module
 
+must only panic explicitly
+
 import ./lists { Lists }
 import ./verdict
 import ./votes { Vote }
@@ -125,7 +127,7 @@ pub fn Agreement.set_group(edit self, source: Str, group: Str?) -> List<Change<K
 // Its group's other members may count for more or less now, but only for a value that this source
 // claims too. So no other key's answer can change.
 fn Agreement.replace_source(edit self, name: Str, take source: Source) -> List<Change<K, V>> {
-  require @sources.has(name)
+  proved require @sources.has(name)
   claim @source(name) == old source and only_source_changed(old self, self, name)
   claim are_the_changes(result, old self, self)
 
@@ -265,6 +267,7 @@ fn answer_for<V: Key + Copy + Owned>(
   sources: Map<Text, Source>,
   rule: Rule,
 ) -> Answer<V> {
+  proved require every name, _ in claims { sources.has(name) }
   claim verdict.is_right(result, current_votes(claims, sources), rule)
 
   verdict.decide(votes_for(claims, sources), rule)
@@ -274,6 +277,7 @@ fn votes_for<V: Key + Copy + Owned>(
   claims: Map<Text, V>,
   sources: Map<Text, Source>,
 ) -> List<Vote<V>> {
+  proved require every name, _ in claims { sources.has(name) }
   claim identical(result, current_votes(claims, sources))
 
   claims.map((name, value) => Vote {
