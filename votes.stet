@@ -1,5 +1,7 @@
 // Adds up the support for each value that's claimed about one key.
 
+part proofs/votes
+
 // How much a source's word counts. At 0 it counts for nothing.
 pub type Weight = Int where it >= 0
 
@@ -86,67 +88,6 @@ spec fn highest_weight<V: Key + Copy + Owned>(votes: [Vote<V>], value: V, group:
   last = votes.last() else return 0
   earlier = highest_weight(votes[..votes.size - 1], value, group)
   if last.value == value and last.group == group { max(earlier, last.weight) } else { earlier }
-}
-
-spec fn added_by<V: Key + Copy + Owned>(vote: Vote<V>, earlier: [Vote<V>], value: V) -> Int {
-  if vote.value != value { return 0 }
-  group = vote.group else return vote.weight
-  max(vote.weight - highest_weight(earlier, value, group), 0)
-}
-
-proof fn one_more_vote<V: Key + Copy + Owned>(votes: [Vote<V>], vote: Vote<V>, value: V) {
-  claim support(votes + [vote], value) == support(votes, value) + added_by(vote, votes, value)
-
-  all = votes + [vote]
-  unfold support(all, value)
-  unfold support(votes, value)
-  prove all[..all.size - 1] == votes
-  if vote.group is some(named) and groups(votes).find(named) is some(at) {
-    sum_differs_at(
-      groups(votes),
-      at,
-      group => highest_weight(all, value, group),
-      group => highest_weight(votes, value, group),
-    )
-  } else {
-    sum_same(
-      groups(votes),
-      group => highest_weight(all, value, group),
-      group => highest_weight(votes, value, group),
-    )
-  }
-}
-
-pub proof fn order_is_ignored<V: Key + Copy + Owned>(a: [Vote<V>], b: [Vote<V>], value: V) {
-  require is_permutation(a, b)
-  claim support(a, value) == support(b, value)
-
-  unfold support(a, value)
-  unfold support(b, value)
-  permutation_has_same_items(a, b)
-  permutation_sum(a, b, vote => if vote.value == value and vote.group is none {
-    vote.weight
-  } else {
-    0
-  })
-
-  prove every group: Text { groups(a).count_of(group) == groups(b).count_of(group) } by {
-    named_once(a, group)
-    named_once(b, group)
-  }
-
-  permutation_sum(groups(a), groups(b), group => highest_weight(a, value, group))
-  sum_same(
-    groups(b),
-    group => highest_weight(a, value, group),
-    group => highest_weight(b, value, group),
-  )
-}
-
-proof fn named_once<V: Key + Copy + Owned>(votes: [Vote<V>], group: Text) {
-  claim groups(votes).count_of(group) == if groups(votes).has(group) { 1 } else { 0 }
-
-  if votes.size > 0 { named_once(votes[..votes.size - 1], group) }
 }
 
 // However many sources copy one another, they can't give a value more than one of them could.

@@ -1,0 +1,128 @@
+// The terms that agreement.stet's claims are written in, and the law that compares two maps. None
+// of this is compiled.
+
+part of agreement
+
+spec fn only_source_changed<K: Key + Copy + Owned, V: Key + Copy + Owned>(
+  before: Agreement<K, V>,
+  after: Agreement<K, V>,
+  name: Str,
+) -> Bool {
+  after.rule == before.rule
+    and identical(after.claims, before.claims)
+    and every other: Text { other == name or after.source(other) == before.source(other) }
+}
+
+spec fn only_claim_changed<K: Key + Copy + Owned, V: Key + Copy + Owned>(
+  before: Agreement<K, V>,
+  after: Agreement<K, V>,
+  source: Str,
+  key: K,
+) -> Bool {
+  after.rule == before.rule and identical(after.sources, before.sources) and every name: Text {
+    every other: K {
+      (name == source and other == key)
+        or after.claim_by(name, other) == before.claim_by(name, other)
+    }
+  }
+}
+
+// Each key whose answer changed is there once, with both its answers, and no other key is there.
+spec fn are_the_changes<K: Key + Copy + Owned, V: Key + Copy + Owned>(
+  changes: [Change<K, V>],
+  before: Agreement<K, V>,
+  after: Agreement<K, V>,
+) -> Bool {
+  (every key: K {
+    changes.any(change => change.key == key) == (after.answer(key) != before.answer(key))
+  })
+    and (every change in changes {
+      change.before == before.answer(change.key) and change.after == after.answer(change.key)
+    })
+    and every i in 0..changes.size {
+      every j in 0..i { changes[i].key != changes[j].key }
+    }
+}
+
+spec fn is_current<V: Key + Copy + Owned>(
+  listed: Answer<V>?,
+  claims: Map<Text, V>?,
+  sources: Map<Text, Source>,
+  rule: Rule,
+) -> Bool {
+  made = claims else return listed is none
+  not made.is_empty()
+    and listed is some(answer)
+    and verdict.is_right(answer, current_votes(made, sources), rule)
+}
+
+// The current claims about a key, each with its source's current weight and group.
+spec fn Agreement.votes_about(self, key: K) -> [Vote<V>] {
+  claims = @claims.get(key) else return []
+  current_votes(claims, @sources)
+}
+
+spec fn current_votes<V: Key + Copy + Owned>(
+  claims: Map<Text, V>,
+  sources: Map<Text, Source>,
+) -> [Vote<V>] {
+  claims.entry_list().map(entry => vote_by(sources.get(entry.key), entry.value))
+}
+
+spec fn vote_by<V: Key + Copy + Owned>(source: Source?, value: V) -> Vote<V> {
+  known = source else return Vote { value, weight: 0 }
+  Vote { value, weight: known.weight, group: known.group }
+}
+
+proof fn other_sources_are_ignored<V: Key + Copy + Owned>(
+  claims: Map<Text, V>,
+  a: Map<Text, Source>,
+  b: Map<Text, Source>,
+) {
+  require every name, _ in claims { a.get(name) == b.get(name) }
+  claim identical(current_votes(claims, a), current_votes(claims, b))
+
+  map_same(
+    claims.entry_list(),
+    entry => vote_by(a.get(entry.key), entry.value),
+    entry => vote_by(b.get(entry.key), entry.value),
+  )
+}
+
+// Two maps give the same answer for a key if they have the same rule, the same claims about that
+// key, and the same weights and groups for the sources of those claims, however each came to be.
+pub proof fn history_is_ignored<K: Key + Copy + Owned, V: Key + Copy + Owned>(
+  a: Agreement<K, V>,
+  b: Agreement<K, V>,
+  key: K,
+) {
+  require a.rule == b.rule
+  require every name: Text { a.claim_by(name, key) == b.claim_by(name, key) }
+  require every name: Text {
+    a.claim_by(name, key) is none or a.source(name) == b.source(name)
+  }
+
+  claim a.answer(key) == b.answer(key)
+
+  prove if a.claims.get(key) is some(left) { b.claim_by(left.key_at(0), key) is not none }
+  prove if b.claims.get(key) is some(right) { a.claim_by(right.key_at(0), key) is not none }
+
+  if a.claims.get(key) is some(left) and b.claims.get(key) is some(right) {
+    prove every name: Text { left.get(name) == right.get(name) }
+    prove left == right
+    other_sources_are_ignored(right, a.sources, b.sources)
+    permutation_of_equal_maps(left, right)
+    permutation_map(
+      left.entry_list(),
+      right.entry_list(),
+      entry => vote_by(a.sources.get(entry.key), entry.value),
+    )
+    ours = current_votes(left, a.sources)
+    theirs = current_votes(right, b.sources)
+    prove every value: V { votes.support(ours, value) == votes.support(theirs, value) } by {
+      votes.order_is_ignored(ours, theirs, value)
+    }
+
+    verdict.one_right_answer(ours, theirs, a.rule, a.answer(key), b.answer(key))
+  }
+}
