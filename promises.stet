@@ -81,12 +81,6 @@ proof fn other_sources_are_ignored<V: Key + Copy + Owned>(
 ) {
   require every name, _ in claims { a.get(name) == b.get(name) }
   claim identical(current_votes(claims, a), current_votes(claims, b))
-
-  map_same(
-    claims.entry_list(),
-    entry => vote_by(a.get(entry.key), entry.value),
-    entry => vote_by(b.get(entry.key), entry.value),
-  )
 }
 
 // Two maps give the same answer for a key if they have the same rule, the same claims about that
@@ -104,19 +98,17 @@ pub proof fn history_is_ignored<K: Key + Copy + Owned, V: Key + Copy + Owned>(
 
   claim a.answer(key) == b.answer(key)
 
+  // If either map has the key, it has a first claim about it, which the other has too.
   prove if a.claims.get(key) is some(left) { b.claim_by(left.key_at(0), key) is not none }
   prove if b.claims.get(key) is some(right) { a.claim_by(right.key_at(0), key) is not none }
 
   if a.claims.get(key) is some(left) and b.claims.get(key) is some(right) {
     prove every name: Text { left.get(name) == right.get(name) }
+
+    // The claims differ only in their order, and so the votes do too.
     prove left == right
     other_sources_are_ignored(right, a.sources, b.sources)
     permutation_of_equal_maps(left, right)
-    permutation_map(
-      left.entry_list(),
-      right.entry_list(),
-      entry => vote_by(a.sources.get(entry.key), entry.value),
-    )
     ours = current_votes(left, a.sources)
     theirs = current_votes(right, b.sources)
     prove every value: V { votes.support(ours, value) == votes.support(theirs, value) } by {

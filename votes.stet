@@ -108,8 +108,5 @@ pub proof fn copies_never_add_up<V: Key + Copy + Owned>(
     earlier = votes[..votes.size - 1]
     copies_never_add_up(earlier, value, group, most)
     one_more_vote(earlier, last, value)
-    prove earlier + [last] == votes
-  } else {
-    unfold support(votes, value)
   }
 }

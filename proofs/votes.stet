@@ -10,8 +10,6 @@ proof fn one_more_vote<V: Key + Copy + Owned>(votes: [Vote<V>], vote: Vote<V>, v
   claim support(votes + [vote], value) == support(votes, value) + added_by(vote, votes, value)
 
   all = votes + [vote]
-  unfold support(all, value)
-  unfold support(votes, value)
   prove all[..all.size - 1] == votes
   if vote.group is some(named) and groups(votes).find(named) is some(at) {
     sum_differs_at(
@@ -33,15 +31,7 @@ pub proof fn order_is_ignored<V: Key + Copy + Owned>(a: [Vote<V>], b: [Vote<V>],
   require is_permutation(a, b)
   claim support(a, value) == support(b, value)
 
-  unfold support(a, value)
-  unfold support(b, value)
-  permutation_has_same_items(a, b)
-  permutation_sum(a, b, vote => if vote.value == value and vote.group is none {
-    vote.weight
-  } else {
-    0
-  })
-
+  // Both name the same groups once each, so one's groups are a reordering of the other's.
   prove every group: Text { groups(a).count_of(group) == groups(b).count_of(group) } by {
     named_once(a, group)
     named_once(b, group)
