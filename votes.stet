@@ -24,6 +24,7 @@ pub fn tally<V: Key + Copy + Owned>(votes: [Vote<V>]) -> Map<V, Support> {
     }
 
     invariant every value: V { (totals.get(value) else 0) == support(votes[..at], value) }
+    invariant every _, total in totals { total <= at * Int.max_value() }
     invariant every value: V {
       every group: Text {
         (counted.get((value, group)) else 0) == highest_weight(votes[..at], value, group)
@@ -45,6 +46,8 @@ pub fn tally<V: Key + Copy + Owned>(votes: [Vote<V>]) -> Map<V, Support> {
       highest += gain
     }
 
+    // The sum can't overflow, since no list has enough votes for that.
+    prove (totals.get(vote.value) else 0) + gain < 1 << 127
     totals.get_or_insert(vote.value, 0) += gain
   }
 
