@@ -13,3 +13,10 @@
 4. Every key that has a claim is in exactly one list, the one for its current answer, and no other key is in any.
 5. Changing a source's weight revisits only that source's keys, and returns exactly those whose answer changed.
 6. A call changes only the claim, weight or group that it names, and a refused call changes nothing.
+
+## Other rules
+- A key with no claims answers "short of evidence", but is in no list.
+- A claim by a source of weight 0 is kept, and keeps its key listed, but neither supports nor disputes anything.
+- A source stays once it's added. A weight of 0 silences it.
+- Names are compared exactly, and a group has nothing to do with a source of the same name.
+- The required support and lead are fixed when a map is made, and are the same for all its keys.
