@@ -5,7 +5,7 @@ pub module
 
 part promises
 
-must only panic explicitly
+must not panic
 
 import ./lists { Lists }
 import ./verdict
