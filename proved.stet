@@ -1,28 +1,43 @@
 // This file is only here for its proofs. A generic function is proved for the types that it's
-// called with, so this makes every call with Text keys and values, beside the default of Int.
+// called with, so this makes every call with each pair of types that README.md lists.
 
-import ./agreement { Agreement, Rule }
+must not panic
 
-pub fn new_map(rule: Rule) -> Agreement<Text, Text> { Agreement.new(rule) }
+import ./agreement { Agreement }
+import ./votes
 
-pub fn call_each(edit map: Agreement<Text, Text>, source: Str, key: Text, value: Text) {
+pub type Grams = Decimal(2)
+
+pub data Sample<K: Key + Copy + Owned, V: Key + Copy + Owned> {
+  map: Agreement<K, V>,
+  source: Text,
+  key: K,
+  value: V,
+}
+
+pub fn text_to_text(edit sample: Sample<Text, Text>) { call_each(edit sample) }
+pub fn text_to_int(edit sample: Sample<Text, Int>) { call_each(edit sample) }
+pub fn text_to_decimal(edit sample: Sample<Text, Grams>) { call_each(edit sample) }
+pub fn text_to_optional(edit sample: Sample<Text, Int?>) { call_each(edit sample) }
+pub fn int_to_int(edit sample: Sample<Int, Int>) { call_each(edit sample) }
+
+fn call_each<K: Key + Copy + Owned, V: Key + Copy + Owned>(edit sample: Sample<K, V>) {
+  Sample { source, key, value, .. } = sample
+  edit map = sample.map
+
+  // A law is proved for the types that it's cited with.
+  proof {
+    agreement.history_is_ignored(map, map, key)
+    votes.copies_never_add_up<V>([], value, source, 0)
+  }
+
+  _ = Agreement<K, V>.new(map.rule)
   map.add_source(source, 1)
   map.submit(source, key, value)
   _ = map.set_weight(source, 2)
   _ = map.set_group(source, source)
-  _ = (map.answer(key), map.support(key))
+  _ = (map.answer(key), map.support(key), map.claims_about(key))
+  _ = (map.source(source), map.claim_by(source, key))
   _ = (map.settled().size, map.disputed().size, map.short_of_evidence().size)
   map.withdraw(source, key)
-}
-
-pub proof fn history_is_ignored(a: Agreement<Text, Text>, b: Agreement<Text, Text>, key: Text) {
-  require a.rule == b.rule
-  require every name: Text { a.claim_by(name, key) == b.claim_by(name, key) }
-  require every name: Text {
-    a.claim_by(name, key) is none or a.source(name) == b.source(name)
-  }
-
-  claim a.answer(key) == b.answer(key)
-
-  agreement.history_is_ignored(a, b, key)
 }
