@@ -1,143 +1,208 @@
 // Compares the package with a model that's written from SPEC.md, and shares no logic with it. The
 // model keeps only the claims and the sources, and works out each answer when it's asked.
 
-import agreement { Agreement, Answer, Change, Rule, Source }
+import agreement { Agreement, Answer, Change, Rule, Source, Weight }
 import random
 
+// What a run's steps choose from.
+data World<K: Key + Copy + Owned, V: Key + Copy + Owned> {
+  keys: List<K>,
+  values: List<V>,
+  sources: List<Source>,
+  weights: List<Weight>,
+  groups: List<Text?>,
+}
+
 // There are few of everything, so that steps often meet.
-type Name = acme | bolton | corey | dunn | eddy
-type Group = feed | mirror
-type Part = bolt | nut | washer
-type Grams = light | medium | heavy
-type SmallWeight = Int where 0 <= it <= 5
-type SmallThreshold = Int where 1 <= it <= 6
+fn small_world<K: Key + Copy + Owned, V: Key + Copy + Owned>(
+  keys: [K],
+  values: [V],
+) -> World<K, V> {
+  sources: List<Source> = [
+    Source { weight: 1, group: "feed" },
+    Source { weight: 2, group: "feed" },
+    Source { weight: 2, group: none },
+    Source { weight: 3, group: none },
+    Source { weight: 4, group: none },
+  ]
 
-type Step =
-  | submit(Name, Part, Grams)
-  | withdraw(Name, Part)
-  | set_weight(Name, SmallWeight)
-  | set_group(Name, Group?)
+  World { keys, values, sources, weights: [0, 1, 2, 3, 4, 5], groups: ["feed", "mirror", none] }
+}
 
-data Claim { name: Name, part: Part, grams: Grams }
+// A position in one of a world's lists. It wraps around, so a step makes sense in any world.
+type Pick = u16
 
-type Model {
+fn pick<T: Copy + Owned>(choices: [T], at: Pick) -> T { choices[Int(at) % choices.size] }
+
+// A step is taken by one source, on a key, a value, a weight or a group.
+data Step { source: Pick, action: Action }
+type Action = submit(Pick, Pick) | withdraw(Pick) | set_weight(Pick) | set_group(Pick)
+
+fn name_of(source: Int) -> Text { "source {source}" }
+
+data Claim<K: Key + Copy + Owned, V: Key + Copy + Owned> { source: Int, key: K, value: V }
+
+type Model<K: Key + Copy + Owned, V: Key + Copy + Owned> {
   rule: Rule,
-  claims: List<Claim> = [],
-  weights: [SmallWeight; 5] = [1, 2, 2, 3, 4],
-  groups: [Group?; 5] = [:feed, :feed, none, none, none],
+  sources: List<Source>,
+  claims: List<Claim<K, V>>,
 }
 
-fn Model.apply(edit self, step: Step) {
-  match step {
-    :submit(name, part, grams) => {
-      @apply(:withdraw(name, part))
-      @claims.push(Claim { name, part, grams })
+fn Model.apply(edit self, step: Step, world: World<K, V>) {
+  source = Int(step.source) % @sources.size
+  match step.action {
+    :submit(key, value) => {
+      @apply(Step { ..step, action: :withdraw(key) }, world)
+      @claims.push(Claim { source, key: pick(world.keys, key), value: pick(world.values, value) })
     }
-    :withdraw(name, part) => @claims.retain(made => made.name != name or made.part != part)
-    :set_weight(name, weight) => @weights[Int(name)] = weight
-    :set_group(name, group) => @groups[Int(name)] = group
+    :withdraw(key) =>
+      @claims.retain(made => made.source != source or made.key != pick(world.keys, key))
+    :set_weight(weight) => @sources[source].weight = pick(world.weights, weight)
+    :set_group(group) => @sources[source].group = pick(world.groups, group)
   }
 }
 
-fn Model.support(self, part: Part, grams: Grams) -> Int {
-  backers = Name.all.filter(name => @claims.has(Claim { name, part, grams }))
-  weights_in = Group.all.map(group => @weights_of(backers, group).max() else 0)
-  @weights_of(backers, none).sum() + weights_in.sum()
+fn Model.support(self, key: K, value: V) -> i128 {
+  backers = @claims
+    .filter(made => made.key == key and made.value == value)
+    .map(made => @sources[made.source])
+  var total: i128 = 0
+  for group, members in backers.group_by(backer => backer.group) {
+    weights = members.map(member => i128(member.weight))
+    total += if group is none { weights.sum() } else { weights.max() else 0 }
+  }
+
+  total
 }
 
-fn Model.weights_of(self, names: [Name], group: Group?) -> List<Int> {
-  names.filter(name => @groups[Int(name)] == group).map(name => Int(@weights[Int(name)]))
-}
-
-fn Model.answer(self, part: Part) -> Answer<Grams> {
-  supported = Grams.all.filter(grams => @support(part, grams) >= @rule.support)
-  for grams in supported {
-    rivals = Grams.all.filter(other => other != grams)
-    if rivals.all(other => @support(part, grams) - @support(part, other) >= @rule.lead) {
-      return :settled(grams)
+fn Model.answer(self, key: K, values: [V]) -> Answer<V> {
+  supports = values.map(value => @support(key, value))
+  for at, support in supports {
+    rivals = supports[..at] + supports[at + 1..]
+    if support >= @rule.support and rivals.all(rival => support - rival >= @rule.lead) {
+      return :settled(values[at])
     }
   }
 
-  has_rivals = Grams.all.count(grams => @support(part, grams) > 0) > 1
-  if has_rivals and not supported.is_empty() { :disputed } else { :short_of_evidence }
+  has_rivals = supports.count(support => support > 0) > 1
+  is_supported = supports.any(support => support >= @rule.support)
+  if has_rivals and is_supported { :disputed } else { :short_of_evidence }
 }
 
 // Makes a new map from what the model has now, adding everything in reverse.
-fn Model.rebuilt(self) -> Agreement<Part, Grams> {
-  var map = Agreement<Part, Grams>.new(@rule)
-  for at, name in reverse Name.all { map.add_source(name.name, @weights[at], @groups[at]?.name) }
-  for made in reverse @claims { map.submit(made.name.name, made.part, made.grams) }
+fn Model.rebuilt(self) -> Agreement<K, V> {
+  var map = Agreement<K, V>.new(@rule)
+  for at, source in reverse @sources { map.add_source(name_of(at), source.weight, source.group) }
+  for made in reverse @claims { map.submit(name_of(made.source), made.key, made.value) }
   map
 }
 
 // Returns the changes that the step reported, if it's of a kind that reports them.
-fn apply(edit map: Agreement<Part, Grams>, step: Step) -> List<Change<Part, Grams>>? {
-  match step {
-    :submit(name, part, grams) => map.submit(name.name, part, grams)
-    :withdraw(name, part) => map.withdraw(name.name, part)
-    :set_weight(name, weight) => return map.set_weight(name.name, weight)
-    :set_group(name, group) => return map.set_group(name.name, group?.name)
+fn apply<K: Key + Copy + Owned, V: Key + Copy + Owned>(
+  edit map: Agreement<K, V>,
+  step: Step,
+  world: World<K, V>,
+) -> List<Change<K, V>>? {
+  name = name_of(Int(step.source) % world.sources.size)
+  match step.action {
+    :submit(key, value) => map.submit(name, pick(world.keys, key), pick(world.values, value))
+    :withdraw(key) => map.withdraw(name, pick(world.keys, key))
+    :set_weight(weight) => return map.set_weight(name, pick(world.weights, weight))
+    :set_group(group) => return map.set_group(name, pick(world.groups, group))
   }
 
   none
 }
 
-fn expect_same(map: Agreement<Part, Grams>, model: Model) {
-  for at, name in Name.all {
-    expect map.source(name.name)
-      == Source { weight: model.weights[at], group: model.groups[at]?.name }
-  }
+fn expect_same<K: Key + Copy + Owned, V: Key + Copy + Owned>(
+  map: Agreement<K, V>,
+  model: Model<K, V>,
+  world: World<K, V>,
+) {
+  for at, source in model.sources { expect map.source(name_of(at)) == source }
 
-  for part in Part.all {
-    claims = model.claims.filter(made => made.part == part)
-    answer = model.answer(part)
-    expect map.answer(part) == answer
-    expect map.settled().get(part) == if answer is :settled(grams) { some(grams) } else { none }
-    expect map.disputed().has(part) == (answer == :disputed)
-    expect map.short_of_evidence().has(part) == (answer == :short_of_evidence and claims.size > 0)
-    expect map.claims_about(part) == Map.of(claims, made => (Text(made.name.name), made.grams))
-    expect map.support(part)
-      == Map.of(claims, made => (made.grams, i128(model.support(part, made.grams))))
+  for key in world.keys {
+    claims = model.claims.filter(made => made.key == key)
+    answer = model.answer(key, world.values)
+    expect map.answer(key) == answer
+    expect map.settled().get(key) == if answer is :settled(value) { some(value) } else { none }
+    expect map.disputed().has(key) == (answer == :disputed)
+    expect map.short_of_evidence().has(key) == (answer == :short_of_evidence and claims.size > 0)
+    expect map.claims_about(key) == Map.of(claims, made => (name_of(made.source), made.value))
+    expect map.support(key) == Map.of(claims, made => (made.value, model.support(key, made.value)))
+    for source in 0..model.sources.size {
+      expect map.claim_by(name_of(source), key)
+        == claims.first_where(made => made.source == source).map(made => made.value)
+    }
   }
 }
 
-fn expect_agreement(rule: Rule, steps: [Step]) {
-  var model = Model { rule }
+fn expect_agreement<K: Key + Copy + Owned, V: Key + Copy + Owned>(
+  world: World<K, V>,
+  rule: Rule,
+  steps: [Step],
+) {
+  var model = Model<K, V> { rule, sources: world.sources, claims: [] }
   var map = model.rebuilt()
   for step in steps {
     earlier = model
-    model.apply(step)
-    if apply(edit map, step) is some(changes) {
-      expected =
-        Part.all.map(key => Change { key, before: earlier.answer(key), after: model.answer(key) })
-      expect changes.sorted_by(change => Int(change.key))
+    model.apply(step, world)
+    if apply(edit map, step, world) is some(changes) {
+      expected = world.keys.map(key => Change {
+        key,
+        before: earlier.answer(key, world.values),
+        after: model.answer(key, world.values),
+      })
+
+      expect changes.sorted_by(change => world.keys.find(change.key) else -1)
         == expected.filter(change => change.before != change.after)
     }
 
-    expect_same(map, model)
+    expect_same(map, model, world)
   }
 
-  expect_same(model.rebuilt(), model)
+  expect_same(model.rebuilt(), model, world)
 }
+
+type Part = bolt | nut | washer
+type Grams = light | medium | heavy
+type SmallThreshold = Int where 1 <= it <= 6
 
 test "it agrees with the model" (support: SmallThreshold, lead: SmallThreshold, steps: List<Step>) {
-  expect_agreement(Rule { support, lead }, steps)
-}
-
-fn random_step(edit rng: random.Rng) -> Step {
-  name = Name.all[rng.below(5)]
-  part = Part.all[rng.below(3)]
-  match rng.below(7) {
-    0..=2 => :submit(name, part, Grams.all[rng.below(3)])
-    3 => :withdraw(name, part)
-    4 | 5 => :set_weight(name, rng.below(6))
-    else => :set_group(name, Group.all.get(rng.below(3)))
-  }
+  expect_agreement(small_world(Part.all, Grams.all), Rule { support, lead }, steps)
 }
 
 // Generated lists tend to be short, so their keys seldom gather many claims.
-test "it agrees with the model over a long run" {
+fn long_run(size: Size) -> List<Step> {
   var rng = random.new(7)
+  List.filled_by(size, _ => {
+    (source, first, second) = (random_pick(edit rng), random_pick(edit rng), random_pick(edit rng))
+    action: Action = match rng.below(7) {
+      0..=2 => :submit(first, second)
+      3 => :withdraw(first)
+      4 | 5 => :set_weight(first)
+      else => :set_group(first)
+    }
+
+    Step { source, action }
+  })
+}
+
+fn random_pick(edit rng: random.Rng) -> Pick { u16(rng.below(1 << 16)) }
+
+test "it agrees with the model over a long run" {
   rule = Rule { support: each(1, 4, 7), lead: each(1, 2, 5) }
-  expect_agreement(rule, List.filled_by(500, _ => random_step(edit rng)))
+  expect_agreement(small_world(Part.all, Grams.all), rule, long_run(500))
+}
+
+type Price = Decimal(2)
+
+test "it agrees with the model on Decimal values" {
+  world = small_world<Text, Price>(["bolt", "nut", ""], [0.00, 0.01, -0.01])
+  expect_agreement(world, Rule { support: 4, lead: 2 }, long_run(500))
+}
+
+test "it agrees with the model on keys and values that may be none" {
+  world = small_world<Text?, Int?>(["bolt", "", none], [none, 0, 1])
+  expect_agreement(world, Rule { support: 4, lead: 2 }, long_run(500))
 }
