@@ -206,3 +206,32 @@ test "it agrees with the model on keys and values that may be none" {
   world = small_world<Text?, Int?>(["bolt", "", none], [none, 0, 1])
   expect_agreement(world, Rule { support: 4, lead: 2 }, long_run(500))
 }
+
+// Enough of everything that a key gathers dozens of claims, and a source dozens of keys.
+fn large_world(key_count: Size, source_count: Size) -> World<Int, Int> {
+  groups = List.filled_by(20, at => if at < 12 { some("group {at}") } else { none })
+  World {
+    keys: List.filled_by(key_count, key => key),
+    values: List.filled_by(12, value => value),
+    sources: List.filled_by(source_count, at => Source { weight: 1, group: groups[at % 20] }),
+    weights: [0, 1, 2, 3, 5, 20],
+    groups,
+  }
+}
+
+test "it agrees with the model on keys that many sources have claims about" {
+  world = large_world(key_count: 2, source_count: 70)
+  expect_agreement(world, Rule { support: 20, lead: 4 }, long_run(800))
+}
+
+test "it agrees with the model on sources that have claims about many keys" {
+  world = large_world(key_count: 70, source_count: 3)
+  expect_agreement(world, Rule { support: 3, lead: 2 }, long_run(800))
+}
+
+test "it agrees with the model on the largest weights and rules" {
+  most = Int.max_value()
+  world = World { ..small_world(Part.all, Grams.all), weights: [0, 1, most - 1, most] }
+  rule = Rule { support: each(1, most), lead: each(1, most) }
+  expect_agreement(world, rule, long_run(500))
+}
