@@ -70,7 +70,7 @@ pub fn Agreement.new(rule: Rule) -> Agreement<K, V> {
 // A source has to be added before it's used, so that a misspelled name can't become a second voice.
 pub fn Agreement.add_source(edit self, name: Str, weight: Weight, group: Str? = none)
     fails SourceError {
-  claim fails == (old @sources).has(name)
+  claim if (old @sources).has(name) { fails :duplicate(name) } else { succeeds }
   claim if succeeds {
     @source(name) is some(added) and added.weight == weight and added.group == group
   } else {
@@ -93,7 +93,7 @@ pub fn Agreement.add_source(edit self, name: Str, weight: Weight, group: Str? = 
 // Changes a source's weight, and returns the keys whose answer changed, in no particular order.
 pub fn Agreement.set_weight(edit self, source: Str, weight: Weight) -> List<Change<K, V>>
     fails SourceError {
-  claim fails == not (old @sources).has(source)
+  claim if (old @sources).has(source) { succeeds } else { fails :unknown(source) }
   claim if succeeds {
     @sources[source].weight == weight
       and @sources[source].group == (old @sources)[source].group
@@ -111,7 +111,7 @@ pub fn Agreement.set_weight(edit self, source: Str, weight: Weight) -> List<Chan
 // Moves a source to a group, or with none makes it independent. It returns what set_weight does.
 pub fn Agreement.set_group(edit self, source: Str, group: Str?) -> List<Change<K, V>>
     fails SourceError {
-  claim fails == not (old @sources).has(source)
+  claim if (old @sources).has(source) { succeeds } else { fails :unknown(source) }
   claim if succeeds {
     @sources[source].group == group
       and @sources[source].weight == (old @sources)[source].weight
@@ -186,7 +186,7 @@ fn Agreement.replace_source(edit self, name: Str, take source: Source) -> List<C
 
 // Records a source's claim about a key, in place of any that it made before.
 pub fn Agreement.submit(edit self, source: Str, key: K, take value: V) fails SourceError {
-  claim fails == not (old @sources).has(source)
+  claim if (old @sources).has(source) { succeeds } else { fails :unknown(source) }
   claim if succeeds { @claim_by(source, key) == old value } else { identical(self, old self) }
   claim only_claim_changed(old self, self, source, key)
 
@@ -198,7 +198,7 @@ pub fn Agreement.submit(edit self, source: Str, key: K, take value: V) fails Sou
 
 // Takes back a source's claim about a key, if it has one.
 pub fn Agreement.withdraw(edit self, source: Str, key: K) fails SourceError {
-  claim fails == not (old @sources).has(source)
+  claim if (old @sources).has(source) { succeeds } else { fails :unknown(source) }
   claim if succeeds { @claim_by(source, key) is none } else { identical(self, old self) }
   claim only_claim_changed(old self, self, source, key)
 
@@ -252,7 +252,11 @@ pub fn Agreement.claim_by(self, source: Str, key: K) -> read V? {
 }
 
 // Returns the value that each source claims for a key, by the source's name.
-pub fn Agreement.claims_about(self, key: K) -> Map<Text, V> { @claims.get(key) else Map() }
+pub fn Agreement.claims_about(self, key: K) -> Map<Text, V> {
+  claim every source: Text { result.get(source) == @claim_by(source, key) }
+
+  @claims.get(key) else Map()
+}
 
 // Returns the support of each value that's claimed for a key, which is what its answer rests on.
 pub fn Agreement.support(self, key: K) -> Map<V, Support> {
@@ -260,7 +264,17 @@ pub fn Agreement.support(self, key: K) -> Map<V, Support> {
     (result.get(value) else 0) == votes.support(@votes_about(key), value)
   }
 
+  claim every value: V {
+    result.has(value) == any source: Text { @claim_by(source, key) == value }
+  }
+
   claims = @claims.get(key) else return Map()
+  prove every vote in @votes_about(key) {
+    any source: Text { @claim_by(source, key) == vote.value }
+  } by {
+    each_vote_is_a_claim(claims, @sources)
+  }
+
   votes.tally(votes_for(claims, @sources))
 }
 

@@ -17,6 +17,15 @@ pub fn Lists.new() -> Lists<K, V> {
 
 // Returns none if the key is in no list.
 pub fn Lists.get(self, key: K) -> Answer<V>? {
+  claim if result is some(:settled(value)) {
+    @settled.get(key) == value
+  } else {
+    not @settled.has(key)
+  }
+
+  claim (result is some(:disputed)) == @disputed.has(key)
+  claim (result is some(:short_of_evidence)) == @short_of_evidence.has(key)
+
   if @settled.get(key) is some(value) { return :settled(value) }
   if @disputed.has(key) { return :disputed }
   if @short_of_evidence.has(key) { :short_of_evidence } else { none }

@@ -83,6 +83,16 @@ proof fn other_sources_are_ignored<V: Key + Copy + Owned>(
   claim identical(current_votes(claims, a), current_votes(claims, b))
 }
 
+proof fn each_vote_is_a_claim<V: Key + Copy + Owned>(
+  claims: Map<Text, V>,
+  sources: Map<Text, Source>,
+) {
+  claim every at, vote in current_votes(claims, sources) {
+    claims.get(claims.key_at(at)) == vote.value
+      and vote == vote_by(sources.get(claims.key_at(at)), vote.value)
+  }
+}
+
 // Two maps give the same answer for a key if they have the same rule, the same claims about that
 // key, and the same weights and groups for the sources of those claims, however each came to be.
 pub proof fn history_is_ignored<K: Key + Copy + Owned, V: Key + Copy + Owned>(
