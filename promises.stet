@@ -1,4 +1,4 @@
-// The terms that agreement.stet's claims are written in, and the law that compares two maps. None
+// The terms that agreement.stet's claims are written in, and the laws that every map obeys. None
 // of this is compiled.
 
 part of agreement
@@ -126,5 +126,52 @@ pub proof fn history_is_ignored<K: Key + Copy + Owned, V: Key + Copy + Owned>(
     }
 
     verdict.one_right_answer(ours, theirs, a.rule, a.answer(key), b.answer(key))
+  }
+}
+
+// A value only stands on the word of a source that counts for something, and ahead of every rival.
+pub proof fn settled_values_are_backed<K: Key + Copy + Owned, V: Key + Copy + Owned>(
+  map: Agreement<K, V>,
+  key: K,
+) {
+  claim if map.answer(key) is :settled(chosen) {
+    any name: Text {
+      map.claim_by(name, key) == chosen and map.source(name) is some(source) and source.weight > 0
+    }
+  }
+
+  claim if map.answer(key) is :settled(chosen) {
+    every rival, support in map.support(key) {
+      rival == chosen or support < (map.support(key).get(chosen) else 0)
+    }
+  }
+
+  if map.answer(key) is :settled(chosen) and map.claims.get(key) is some(claims) {
+    each_vote_is_a_claim(claims, map.sources)
+    votes.support_needs_weight(map.votes_about(key), chosen)
+  }
+}
+
+// However many sources of one group claim a value, they can't give it more than their highest
+// weight, nor settle it if that's too little.
+pub proof fn copies_count_once<K: Key + Copy + Owned, V: Key + Copy + Owned>(
+  map: Agreement<K, V>,
+  key: K,
+  value: V,
+  group: Text,
+  most: Weight,
+) {
+  spec are_copies = every name: Text {
+    if map.claim_by(name, key) == value {
+      map.source(name) is some(source) and source.group == group and source.weight <= most
+    }
+  }
+
+  claim if are_copies { (map.support(key).get(value) else 0) <= most }
+  claim if are_copies and most < map.rule.support { map.answer(key) != :settled(value) }
+
+  if are_copies {
+    if map.claims.get(key) is some(claims) { each_vote_is_a_claim(claims, map.sources) }
+    votes.copies_never_add_up(map.votes_about(key), value, group, most)
   }
 }

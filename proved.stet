@@ -4,7 +4,6 @@
 must not panic
 
 import ./agreement { Agreement }
-import ./votes
 
 pub type Grams = Decimal(2)
 
@@ -28,7 +27,8 @@ fn call_each<K: Key + Copy + Owned, V: Key + Copy + Owned>(edit sample: Sample<K
   // A law is proved for the types that it's cited with.
   proof {
     agreement.history_is_ignored(map, map, key)
-    votes.copies_never_add_up<V>([], value, source, 0)
+    agreement.settled_values_are_backed(map, key)
+    agreement.copies_count_once(map, key, value, source, 0)
   }
 
   _ = Agreement<K, V>.new(map.rule)

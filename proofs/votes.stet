@@ -50,3 +50,13 @@ proof fn named_once<V: Key + Copy + Owned>(votes: [Vote<V>], group: Text) {
 
   if votes.size > 0 { named_once(votes[..votes.size - 1], group) }
 }
+
+pub proof fn support_needs_weight<V: Key + Copy + Owned>(votes: [Vote<V>], value: V) {
+  claim support(votes, value) == 0 or any vote in votes { vote.value == value and vote.weight > 0 }
+
+  if votes.last() is some(last) {
+    earlier = votes[..votes.size - 1]
+    support_needs_weight(earlier, value)
+    one_more_vote(earlier, last, value)
+  }
+}
