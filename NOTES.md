@@ -11,7 +11,7 @@
 2. Sources that copy each other can't add up: a group counts once for a value, at its highest weight.
 3. An answer depends only on the current claims, weights and groups, and never on how or in what order they came about.
 4. Every key that has a claim is in exactly one list, the one for its current answer, and no other key is in any.
-5. Changing a source's weight revisits only that source's keys, and returns exactly those whose answer changed.
+5. Changing a source's weight or group revisits only that source's keys, and returns exactly those whose answer changed.
 6. A call changes only the claim, weight or group that it names, and a refused call changes nothing.
 
 ## Other rules

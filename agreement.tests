@@ -107,13 +107,14 @@ test "a source that leaves its group counts for itself, until it joins again" {
 }
 
 // Revisiting a key would correct the wrong answer that's planted here.
-test "a new weight doesn't revisit a key that the source has no claim about" {
+test "a new weight or group doesn't revisit a key that the source has no claim about" {
   var grams = catalogs()
   for key in ["bolt", "nut"] { grams.submit("bolton", key, 40) }
   grams.submit("acme", "bolt", 40)
   grams.withdraw("acme", "bolt")
   for key in ["bolt", "nut"] { grams.lists.set(key, :disputed) }
   expect grams.set_weight("acme", 9).is_empty()
+  expect grams.set_group("acme", none).is_empty()
   expect grams.disputed().size == 2
 }
 
