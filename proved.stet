@@ -2,6 +2,7 @@
 // called with, so this makes every call with each pair of types that README.md lists.
 
 must not panic
+must terminate
 
 import ./agreement { Agreement }
 
