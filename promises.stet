@@ -119,8 +119,6 @@ pub proof fn history_is_ignored<K: Key + Copy + Owned, V: Key + Copy + Owned>(
   prove if b.claims.get(key) is some(right) { a.claim_by(right.key_at(0), key) is not none }
 
   if a.claims.get(key) is some(left) and b.claims.get(key) is some(right) {
-    prove every name: Text { left.get(name) == right.get(name) }
-
     // The claims differ only in their order, and so the votes do too.
     prove left == right
     other_sources_are_ignored(right, a.sources, b.sources)

@@ -34,7 +34,7 @@ pub proof fn order_is_ignored<V: Key + Copy + Owned>(a: [Vote<V>], b: [Vote<V>],
   // Both name the same groups once each, so one's groups are a reordering of the other's.
   prove every group: Text { groups(a).count_of(group) == groups(b).count_of(group) } by {
     named_once(a, group)
-    named_once(b, group)
+    named_once(b, group)  // The prover can do without this, but the argument needs both sides.
   }
 
   permutation_sum(groups(a), groups(b), group => highest_weight(a, value, group))
@@ -57,6 +57,5 @@ pub proof fn support_needs_weight<V: Key + Copy + Owned>(votes: [Vote<V>], value
   if votes.last() is some(last) {
     earlier = votes[..votes.size - 1]
     support_needs_weight(earlier, value)
-    one_more_vote(earlier, last, value)
   }
 }
