@@ -137,5 +137,7 @@ test "an unknown or duplicate source is refused, and changes nothing" {
   expect grams == catalogs()
 }
 
+expect Weight.of(-1) is none and Weight.of(0) == 0
+
 expect "{SourceError.unknown("acne")}" == "there's no source named acne"
 expect "{SourceError.duplicate("acme")}" == "there's already a source named acme"

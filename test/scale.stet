@@ -86,7 +86,7 @@ fn small_calls(edit map: Agreement<Int, Int>) {
     for source, _ in claims { map.withdraw(source, key) }
     if not map.support(key).is_empty() { return false }
     for source, value in claims { map.submit(source, key, value) }
-    map.answer(key) == before
+    map.answer(key) == before and map.claim_by("acme", key) == 40
   })
 
   quick_stage("reading the lists", key => {
