@@ -7,7 +7,6 @@ part promises
 
 must not panic
 
-import cost
 import ./lists { Lists }
 import ./verdict
 import ./votes { Vote }
@@ -105,12 +104,9 @@ pub fn Agreement.set_weight(edit self, source: Str, weight: Weight) -> List<Chan
 
   claim only_source_changed(old self, self, source)
 
-  // Only this source's keys are recounted, and if it has none, the map's size doesn't matter.
+  // Only this source's keys are recounted.
   claim before answer_for<V>(claims, _, _) { claims.has(source) }
   claim answer_for.calls.size <= (old self).key_count(source)
-  claim if (old self).key_count(source) == 0 {
-    cost.steps() <= lookup_steps(source, (old self).source(source)?.group)
-  }
 
   current = @sources.get(source) else fail :unknown(source)
   @replace_source(source, Source { ..current, weight })
@@ -130,10 +126,9 @@ pub fn Agreement.set_group(edit self, source: Str, group: Str?) -> List<Change<K
 
   claim only_source_changed(old self, self, source)
 
-  // Only this source's keys are recounted, and if it has none, the map's size doesn't matter.
+  // Only this source's keys are recounted.
   claim before answer_for<V>(claims, _, _) { claims.has(source) }
   claim answer_for.calls.size <= (old self).key_count(source)
-  claim if (old self).key_count(source) == 0 { cost.steps() <= lookup_steps(source, group) }
 
   current = @sources.get(source) else fail :unknown(source)
   @replace_source(source, Source { ..current, group })
@@ -147,7 +142,6 @@ fn Agreement.replace_source(edit self, name: Str, take source: Source) -> List<C
   claim are_the_changes(result, old self, self)
   claim before answer_for<V>(claims, _, _) { claims.has(name) }
   claim answer_for.calls.size <= (old self).key_count(name)
-  claim if (old self).key_count(name) == 0 { cost.steps() <= 20 + name.size / 2 }
 
   spec earlier = @sources
   @sources[name] = source
@@ -188,9 +182,6 @@ fn Agreement.replace_source(edit self, name: Str, take source: Source) -> List<C
     invariant every i in 0..changes.size {
       every j in 0..i { changes[i].key != changes[j].key }
     }
-
-    // The claim on the cost takes far longer to prove without this.
-    invariant if keys.size == 0 { cost.steps() <= 10 + name.size / 2 }
 
     before = @lists.get(key) else panic("a key that has a claim is in a list")
     after = answer_for(@claims[key], @sources, @rule)

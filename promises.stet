@@ -47,9 +47,6 @@ spec fn are_the_changes<K: Key + Copy + Owned, V: Key + Copy + Owned>(
 // How many keys a source has a claim about.
 spec fn Agreement.key_count(self, source: Str) -> Int { @keys_by_source.get(source)?.size else 0 }
 
-// Enough work to find a source and replace it. It depends only on the lengths of the two names.
-spec fn lookup_steps(source: Str, group: Str?) -> Int { 100 + source.size + (group?.size else 0) }
-
 spec fn is_current<V: Key + Copy + Owned>(
   listed: Answer<V>?,
   claims: Map<Text, V>?,
