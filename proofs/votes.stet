@@ -33,8 +33,8 @@ pub proof fn order_is_ignored<V: Key + Copy + Owned>(a: [Vote<V>], b: [Vote<V>],
 
   // Both name the same groups once each, so one's groups are a reordering of the other's.
   prove every group: Text { groups(a).count_of(group) == groups(b).count_of(group) } by {
-    named_once(a, group)
-    named_once(b, group)  // The prover can do without this, but the argument needs both sides.
+    named_once(a, group)  // Each group is in a's list once or not at all,
+    named_once(b, group)  // and likewise in b's.
   }
 
   permutation_sum(groups(a), groups(b), group => highest_weight(a, value, group))
