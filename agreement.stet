@@ -63,6 +63,7 @@ pub type Agreement<K: Key + Copy + Owned, V: Key + Copy + Owned> {
 
 pub fn Agreement.new(rule: Rule) -> Agreement<K, V> {
   claim result.rule == rule and result.sources.is_empty() and result.claims.is_empty()
+  claim every name: Text { result.source(name) is none }
 
   Agreement { rule, sources: Map(), claims: Map(), keys_by_source: Map(), lists: Lists.new() }
 }

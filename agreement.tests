@@ -137,6 +137,12 @@ test "an unknown or duplicate source is refused, and changes nothing" {
   expect grams == catalogs()
 }
 
+test "a source is only found by the exact name that it was added under" {
+  grams = catalogs()
+  expect grams.source("acme") == Source { weight: 3, group: "feed" }
+  expect grams.source(each("acne", "Acme", "acme ", "feed", "")) is none
+}
+
 expect Weight.of(-1) is none and Weight.of(0) == 0
 
 expect "{SourceError.unknown("acne")}" == "there's no source named acne"
