@@ -106,8 +106,8 @@ pub fn Agreement.set_weight(edit self, source: Str, weight: Weight) -> List<Chan
   claim only_source_changed(old self, self, source)
 
   // Only this source's keys are recounted.
-  claim before answer_for<V>(claims, _, _) { claims.has(source) }
-  claim answer_for.calls.size <= (old self).key_count(source)
+  claim before votes_for<V>(claims, _) { claims.has(source) }
+  claim votes.tally.calls.size <= (old self).key_count(source)
 
   current = @sources.get(source) else fail :unknown(source)
   @replace_source(source, Source { ..current, weight })
@@ -128,8 +128,8 @@ pub fn Agreement.set_group(edit self, source: Str, group: Str?) -> List<Change<K
   claim only_source_changed(old self, self, source)
 
   // Only this source's keys are recounted.
-  claim before answer_for<V>(claims, _, _) { claims.has(source) }
-  claim answer_for.calls.size <= (old self).key_count(source)
+  claim before votes_for<V>(claims, _) { claims.has(source) }
+  claim votes.tally.calls.size <= (old self).key_count(source)
 
   current = @sources.get(source) else fail :unknown(source)
   @replace_source(source, Source { ..current, group })
@@ -141,8 +141,8 @@ fn Agreement.replace_source(edit self, name: Str, take source: Source) -> List<C
   proved require @sources.has(name)
   claim @source(name) == old source and only_source_changed(old self, self, name)
   claim are_the_changes(result, old self, self)
-  claim before answer_for<V>(claims, _, _) { claims.has(name) }
-  claim answer_for.calls.size <= (old self).key_count(name)
+  claim before votes_for<V>(claims, _) { claims.has(name) }
+  claim votes.tally.calls.size <= (old self).key_count(name)
 
   spec earlier = @sources
   @sources[name] = source
