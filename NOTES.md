@@ -5,6 +5,8 @@
 - **Does a value with no rival need the lead?** Yes, and its lead is its whole support. If that's too little, the key is short of evidence, since nobody disputes it. This only arises when the required lead is above the required support.
 - **What if a group's members disagree?** The group counts once for each of their values, at the highest weight among the members that claim that value.
 - **Has an answer changed if only its support has?** No. It has changed if it goes between settled, disputed and short of evidence, or settles on another value.
+- **Should a group have to be added before it's used, as a source does?** It doesn't. Any name makes a group, so a misspelled one ("Feed" for "feed") lets a copy count twice, with no error. An empty name is a group too, so sources that are given "" to mean "no group" count as copies of each other.
+- **Is "several" sources on a key ever thousands?** It's taken to be up to about a hundred. More give the right answers, but slowly (README.md has the times), since each claim recounts its key. Running totals would cure that, and take more memory for every key.
 
 ## Rules that must always hold
 1. A value is settled exactly when it has the required support and the required lead over every other value. A tie never settles.

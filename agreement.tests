@@ -42,6 +42,19 @@ test "a group that has a source's name doesn't include that source" {
   expect grams.answer("bolt") == :settled(40)
 }
 
+test "an empty group name is a group, and another spelling is another group" {
+  var grams = catalogs()
+  for source in ["ewing", "finch"] {
+    grams.add_source(source, 2, group: "")
+    grams.submit(source, "bolt", 40)
+  }
+
+  expect grams.support("bolt")[40] == 2
+  grams.add_source("grant", 2, group: "Feed")
+  for source in ["acme", "grant"] { grams.submit(source, "nut", 12) }
+  expect grams.support("nut")[12] == 5
+}
+
 test "repeating a claim adds no support" {
   var grams = catalogs()
   for _ in 0..3 { grams.submit("corey", "bolt", 40) }
