@@ -1,12 +1,7 @@
 # Notes
 
 ## Open questions about the spec
-- **Is a key whose values all lack support disputed, or short of evidence?** Short of evidence, even if they tie. A key is disputed only once some value has the required support.
-- **Does a value with no rival need the lead?** Yes, and its lead is its whole support. If that's too little, the key is short of evidence, since nobody disputes it. This only arises when the required lead is above the required support.
-- **What if a group's members disagree?** The group counts once for each of their values, at the highest weight among the members that claim that value.
-- **Has an answer changed if only its support has?** No. It has changed if it goes between settled, disputed and short of evidence, or settles on another value.
-- **Should a group have to be added before it's used, as a source does?** It doesn't. Any name makes a group, so a misspelled one ("Feed" for "feed") lets a copy count twice, with no error. An empty name is a group too, so sources that are given "" to mean "no group" count as copies of each other.
-- **Is "several" sources on a key ever thousands?** It's taken to be up to about a hundred. More give the right answers, but slowly (README.md has the times), since each claim recounts its key. Running totals would cure that, and take more memory for every key.
+None.
 
 ## Rules that must always hold
 1. A value is settled exactly when it has the required support and the required lead over every other value. A tie never settles.
@@ -14,11 +9,22 @@
 3. An answer depends only on the current claims, weights and groups, and never on how or in what order they came about.
 4. Every key that has a claim is in exactly one list, the one for its current answer, and no other key is in any.
 5. Changing a source's weight or group revisits only that source's keys, and returns exactly those whose answer changed.
-6. A call changes only the claim, weight or group that it names, and a refused call changes nothing.
+6. A call changes only the sources, claims, weights or groups that it names, and a refused call changes nothing.
+7. An update happens whole or not at all. A refused one, or a preview, changes nothing.
+8. An applied update leaves what its steps would have left one by one, and returns exactly the keys whose answer at the end differs from that at the start.
+9. A preview says just what applying would, whether that's changes or an error.
+10. An update visits only the keys that its steps name, and those of the sources that they reweigh, regroup, replace or remove. A key isn't recounted for every step that touches it.
 
 ## Other rules
+- A key is disputed only once some value has the required support. So a tie below that is short of evidence.
+- A value with no rival needs the lead too, and its lead is its whole support. If that's too little, the key is short of evidence.
+- A group whose members disagree counts once for each of their values, at the highest weight among the members that claim that value.
+- A change of support alone isn't a changed answer.
+- Any name makes a group, even an empty or a misspelled one.
+- A single submission recounts its key, and may be slow if thousands of sources have claims about it.
+- It's for the caller to check that a weight or a rule is in range, in an update's steps too.
 - A key with no claims answers "short of evidence", but is in no list.
 - A claim by a source of weight 0 is kept, and keeps its key listed, but neither supports nor disputes anything.
-- A source stays once it's added. A weight of 0 silences it.
+- A source stays until an update removes it. A weight of 0 silences it.
 - Names are compared exactly, and a group has nothing to do with a source of the same name.
 - The required support and lead are fixed when a map is made, and are the same for all its keys.
