@@ -257,6 +257,37 @@ pub fn Agreement.short_of_evidence(self) -> read Set<K> {
 
 pub fn Agreement.source(self, name: Str) -> read Source? { @sources.get(name) }
 
+// Lends every source's weight and group, by its name.
+pub fn Agreement.sources(self) -> read Map<Text, Source> {
+  claim every name: Text { result.get(name) == @source(name) }
+
+  @sources
+}
+
+// Returns the value that a source claims for each of its keys, or none if the source is unknown.
+pub fn Agreement.claims_by(self, source: Str) -> Map<K, V>? {
+  claim (result is none) == (@source(source) is none)
+  claim if result is some(claims) {
+    every key: K { claims.get(key) == @claim_by(source, key) }
+  }
+
+  keys = try @keys_by_source.get(source)
+  var claims = Map<K, V>()
+  for key in keys {
+    invariant every other: K {
+      if _rest.has(other) {
+        not claims.has(other)
+      } else {
+        claims.get(other) == @claim_by(source, other)
+      }
+    }
+
+    claims.set(key, @claims[key][source])
+  }
+
+  claims
+}
+
 // Returns the value that a source claims for a key.
 pub fn Agreement.claim_by(self, source: Str, key: K) -> read V? {
   (try @claims.get(key)).get(source)

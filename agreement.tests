@@ -156,6 +156,29 @@ test "a source is only found by the exact name that it was added under" {
   expect grams.source(each("acne", "Acme", "acme ", "feed", "")) is none
 }
 
+test "the sources are listed with their current weights and groups" {
+  var grams = catalogs()
+  _ = grams.set_weight("corey", 0)
+  _ = grams.set_group("bolton", none)
+  expect grams.sources() == Map.of_pairs([
+    ("acme", Source { weight: 3, group: "feed" }),
+    ("bolton", Source { weight: 2, group: none }),
+    ("corey", Source { weight: 0, group: none }),
+    ("dunn", Source { weight: 4, group: none }),
+  ])
+}
+
+test "a source's claims are listed, and having none isn't being unknown" {
+  var grams = catalogs()
+  for key in ["bolt", "nut", "pin"] { grams.submit("acme", key, 40) }
+  grams.submit("acme", "nut", 12)
+  grams.withdraw("acme", "pin")
+  grams.submit("dunn", "washer", 2)
+  expect grams.claims_by("acme") == Map.of_pairs([("bolt", 40), ("nut", 12)])
+  expect grams.claims_by("corey") == Map<Text, Int>()
+  expect grams.claims_by("acne") is none
+}
+
 expect Weight.of(-1) is none and Weight.of(0) == 0
 
 expect "{SourceError.unknown("acne")}" == "there's no source named acne"

@@ -38,7 +38,7 @@ fn call_each<K: Key + Copy + Owned, V: Key + Copy + Owned>(edit sample: Sample<K
   _ = map.set_weight(source, 2)
   _ = map.set_group(source, source)
   _ = (map.answer(key), map.support(key), map.claims_about(key))
-  _ = (map.source(source), map.claim_by(source, key))
+  _ = (map.source(source), map.claim_by(source, key), map.sources().size, map.claims_by(source))
   _ = (map.settled().size, map.disputed().size, map.short_of_evidence().size)
   map.withdraw(source, key)
 }
