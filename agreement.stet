@@ -3,7 +3,7 @@
 
 pub module
 
-part promises
+part promises, steps, updates
 
 must not panic
 
