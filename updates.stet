@@ -2,6 +2,17 @@
 
 part of agreement
 
+// Takes all the steps in order, or none of them if one is bad. Returns the keys whose answer at the
+// end differs from that at the start, in no particular order.
+pub fn Agreement.apply(edit self, steps: [Step<K, V>]) -> List<Change<K, V>> fails UpdateError<K> {
+  plan = @plan(steps)
+  changes = @changes_to(plan.answers)
+  store_sources(edit @sources, edit @keys_by_source, plan.revisions)
+  store_answers(edit @lists, plan.answers)
+  store_claims(edit @claims, take plan.claims)
+  changes
+}
+
 // Returns what `apply` would, and changes nothing.
 pub fn Agreement.preview(self, steps: [Step<K, V>]) -> List<Change<K, V>> fails UpdateError<K> {
   @changes_to(@plan(steps).answers)
@@ -85,4 +96,43 @@ fn Agreement.changes_to(self, answers: Map<K, Answer<V>?>) -> List<Change<K, V>>
   }
 
   changes
+}
+
+fn store_sources<K: Key + Copy + Owned, V: Key + Copy + Owned>(
+  edit sources: Map<Text, Source>,
+  edit keys_by_source: Map<Text, Set<K>>,
+  revisions: Map<Text, Revision<K, V>>,
+) {
+  for name, revision in revisions {
+    if revision.source is some(source) {
+      sources.set(name, source)
+      revision.revise_keys(edit keys_by_source.get_or_insert(name, Set()))
+    } else {
+      sources.swap_remove(name)
+      keys_by_source.swap_remove(name)
+    }
+  }
+}
+
+fn Revision.revise_keys(self, edit keys: Set<K>) {
+  if not @keeps_claims { keys = Set() }
+  for key, edited in @edits {
+    if edited is none { keys.swap_remove(key) } else { keys.add(key) }
+  }
+}
+
+fn store_answers<K: Key + Copy + Owned, V: Key + Copy + Owned>(
+  edit lists: Lists<K, V>,
+  answers: Map<K, Answer<V>?>,
+) {
+  for key, answer in answers { lists.set(key, answer) }
+}
+
+fn store_claims<K: Key + Copy + Owned, V: Key + Copy + Owned>(
+  edit stored: Map<K, Map<Text, V>>,
+  take touched: Map<K, Map<Text, V>>,
+) {
+  for key, claims in take touched {
+    if claims.is_empty() { stored.swap_remove(key) } else { stored.set(key, claims) }
+  }
 }
