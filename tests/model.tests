@@ -1,7 +1,7 @@
 // Compares the package with a model that's written from SPEC.md, and shares no logic with it. The
 // model keeps only the claims and the sources, and works out each answer when it's asked.
 
-import agreement { Agreement, Answer, Change, Rule, Source, Weight }
+import agreement { Agreement, Answer, Change, Reason, Rule, Source, UpdateError, Weight }
 import random
 
 // What a run's steps choose from.
@@ -45,6 +45,7 @@ data Claim<K: Key + Copy + Owned, V: Key + Copy + Owned> { source: Int, key: K, 
 type Model<K: Key + Copy + Owned, V: Key + Copy + Owned> {
   rule: Rule,
   sources: List<Source>,
+  removed: Set<Int> = Set(),
   claims: List<Claim<K, V>>,
 }
 
@@ -92,7 +93,10 @@ fn Model.answer(self, key: K, values: [V]) -> Answer<V> {
 // Makes a new map from what the model has now, adding everything in reverse.
 fn Model.rebuilt(self) -> Agreement<K, V> {
   var map = Agreement<K, V>.new(@rule)
-  for at, source in reverse @sources { map.add_source(name_of(at), source.weight, source.group) }
+  for at, source in reverse @sources {
+    if not @removed.has(at) { map.add_source(name_of(at), source.weight, source.group) }
+  }
+
   for made in reverse @claims { map.submit(name_of(made.source), made.key, made.value) }
   map
 }
@@ -119,7 +123,17 @@ fn expect_same<K: Key + Copy + Owned, V: Key + Copy + Owned>(
   model: Model<K, V>,
   world: World<K, V>,
 ) {
-  for at, source in model.sources { expect map.source(name_of(at)) == source }
+  expect map.sources().size == model.sources.size - model.removed.size
+  for at, source in model.sources {
+    name = name_of(at)
+    if model.removed.has(at) {
+      expect map.source(name) is none and map.claims_by(name) is none
+    } else {
+      claims = model.claims.filter(made => made.source == at)
+      expect map.source(name) == source and map.sources().get(name) == source
+      expect map.claims_by(name) == Map.of(claims, made => (made.key, made.value))
+    }
+  }
 
   for key in world.keys {
     claims = model.claims.filter(made => made.key == key)
@@ -137,6 +151,22 @@ fn expect_same<K: Key + Copy + Owned, V: Key + Copy + Owned>(
   }
 }
 
+fn expect_changes<K: Key + Copy + Owned, V: Key + Copy + Owned>(
+  changes: [Change<K, V>],
+  earlier: Model<K, V>,
+  model: Model<K, V>,
+  world: World<K, V>,
+) {
+  expected = world.keys.map(key => Change {
+    key,
+    before: earlier.answer(key, world.values),
+    after: model.answer(key, world.values),
+  })
+
+  expect changes.sorted_by(change => world.keys.find(change.key) else -1)
+    == expected.filter(change => change.before != change.after)
+}
+
 fn expect_agreement<K: Key + Copy + Owned, V: Key + Copy + Owned>(
   world: World<K, V>,
   rule: Rule,
@@ -148,14 +178,7 @@ fn expect_agreement<K: Key + Copy + Owned, V: Key + Copy + Owned>(
     earlier = model
     model.apply(step, world)
     if apply(edit map, step, world) is some(changes) {
-      expected = world.keys.map(key => Change {
-        key,
-        before: earlier.answer(key, world.values),
-        after: model.answer(key, world.values),
-      })
-
-      expect changes.sorted_by(change => world.keys.find(change.key) else -1)
-        == expected.filter(change => change.before != change.after)
+      expect_changes(changes, earlier, model, world)
     }
 
     expect_same(map, model, world)
@@ -234,4 +257,152 @@ test "it agrees with the model on the largest weights and rules" {
   world = World { ..small_world(Part.all, Grams.all), weights: [0, 1, most - 1, most] }
   rule = Rule { support: each(1, most), lead: each(1, most) }
   expect_agreement(world, rule, long_run(500))
+}
+
+// An update can take the steps above, and three more. The model takes them one by one, on a copy.
+data UpdateStep { source: Pick, action: UpdateAction }
+type UpdateAction = single(Action) | add(Pick, Pick) | edition(List<(Pick, Pick)>) | remove
+
+fn World.entries(self, picks: [(Pick, Pick)]) -> List<(K, V)> {
+  picks.map(((key, value)) => (pick(@keys, key), pick(@values, value)))
+}
+
+fn World.step(self, step: UpdateStep) -> agreement.Step<K, V> {
+  name = name_of(Int(step.source) % @sources.size)
+  match step.action {
+    :single(:submit(key, value)) => :submit(name, pick(@keys, key), pick(@values, value))
+    :single(:withdraw(key)) => :withdraw(name, pick(@keys, key))
+    :single(:set_weight(weight)) => :set_weight(name, pick(@weights, weight))
+    :single(:set_group(group)) => :set_group(name, pick(@groups, group))
+    :add(weight, group) => :add_source(name, pick(@weights, weight), pick(@groups, group))
+    :edition(picks) => :edition(name, @entries(picks))
+    :remove => :remove_source(name)
+  }
+}
+
+fn Model.take_step(edit self, step: UpdateStep, world: World<K, V>) fails Reason<K> {
+  source = Int(step.source) % @sources.size
+  if step.action is :add(_, _) {
+    if not @removed.has(source) { fail :duplicate }
+  } else if @removed.has(source) {
+    fail :unknown
+  }
+
+  match step.action {
+    :single(action) => @apply(Step { source: step.source, action }, world)
+    :add(weight, group) => {
+      @removed.swap_remove(source)
+      @sources[source] = Source {
+        weight: pick(world.weights, weight),
+        group: pick(world.groups, group),
+      }
+    }
+    :edition(picks) => {
+      @claims.retain(made => made.source != source)
+      entries = world.entries(picks)
+      for at, (key, value) in entries {
+        if entries[..at].any(earlier => earlier.0 == key and earlier.1 != value) {
+          fail :two_values(key)
+        }
+
+        @claims.push_unique(Claim { source, key, value })
+      }
+    }
+    :remove => {
+      @claims.retain(made => made.source != source)
+      @removed.add(source)
+    }
+  }
+}
+
+fn Model.updated(self, steps: [UpdateStep], world: World<K, V>) -> Model<K, V>
+    fails UpdateError<K> {
+  var model = self
+  for position, step in steps {
+    model.take_step(step, world) catch reason {
+      fail UpdateError { position, source: name_of(Int(step.source) % @sources.size), reason }
+    }
+  }
+
+  model
+}
+
+fn failure_of<T, K: Owned>(run: fn() -> T fails UpdateError<K>) -> UpdateError<K>? {
+  _ = run() catch error { return error }
+  none
+}
+
+fn expect_updates<K: Key + Copy + Owned, V: Key + Copy + Owned>(
+  world: World<K, V>,
+  rule: Rule,
+  updates: [List<UpdateStep>],
+) {
+  var model = Model<K, V> { rule, sources: world.sources, claims: [] }
+  var map = model.rebuilt()
+  for update in updates {
+    var steps = copy update, sent = update.map(step => world.step(step))
+
+    // Most long updates have a bad step, so each is sent again without it, until it's taken.
+    while failure_of(() => model.updated(steps, world)) is some(error) {
+      expect failure_of(() => map.preview(sent)) == error
+      expect failure_of(() => map.apply(sent)) == error
+      expect map == model.rebuilt()
+      _ = (steps.remove(error.position), sent.remove(error.position))
+    }
+
+    earlier = model
+    model = earlier.updated(steps, world)
+    changes = map.preview(sent)
+    expect map.apply(sent) == changes
+    expect_changes(changes, earlier, model, world)
+    expect_same(map, model, world)
+
+    // Single calls can carry on from here, since they'd have made the very same map.
+    expect map == model.rebuilt()
+  }
+}
+
+test "updates agree with the model" (
+  support: SmallThreshold,
+  lead: SmallThreshold,
+  updates: List<List<UpdateStep>>,
+) {
+  expect_updates(small_world(Part.all, Grams.all), Rule { support, lead }, updates)
+}
+
+fn many_updates(count: Size, longest: Size = 12) -> List<List<UpdateStep>> {
+  var rng = random.new(11)
+  singles = long_run(1_000)
+  List.filled_by(count, _ => List.filled_by(rng.below(longest + 1), _ => {
+    action: UpdateAction = match rng.below(16) {
+      0 => :remove
+      1..=3 => :add(random_pick(edit rng), random_pick(edit rng))
+      4..=6 =>
+        :edition(List.filled_by(rng.below(5), _ => (random_pick(edit rng), random_pick(edit rng))))
+      else => :single(pick(singles, random_pick(edit rng)).action)
+    }
+
+    UpdateStep { source: random_pick(edit rng), action }
+  }))
+}
+
+test "updates agree with the model over a long run" {
+  rule = Rule { support: each(1, 4, 7), lead: each(1, 2, 5) }
+  expect_updates(small_world(Part.all, Grams.all), rule, many_updates(300))
+}
+
+test "updates agree with the model on keys and values that may be none" {
+  world = small_world<Text?, Int?>(["bolt", "", none], [none, 0, 1])
+  expect_updates(world, Rule { support: 4, lead: 2 }, many_updates(300))
+}
+
+test "updates agree with the model on keys that many sources have claims about" {
+  world = large_world(key_count: 2, source_count: 70)
+  expect_updates(world, Rule { support: 20, lead: 4 }, many_updates(60, longest: 60))
+}
+
+test "updates agree with the model on the largest weights and rules" {
+  most = Int.max_value()
+  world = World { ..small_world(Part.all, Grams.all), weights: [0, 1, most - 1, most] }
+  expect_updates(world, Rule { support: each(1, most), lead: each(1, most) }, many_updates(300))
 }
