@@ -1,7 +1,7 @@
-// Runs the package at a real size: a million keys with three claims each, and one key that
-// thousands of sources make a claim about.
+// Runs the package at a real size: a million keys with three claims each, one key that thousands of
+// sources make a claim about, and updates of a million claims.
 
-import agreement { Agreement, Rule }
+import agreement { Agreement, Rule, SourceError, Step, UpdateError }
 
 const key_count = 1_000_000
 const crowd_size = 3_000
@@ -11,16 +11,20 @@ const crowd_size = 3_000
 const round_count = 200_000
 const time_limit = 10s
 
+// A large update takes a second or two. If it recounted a key at each step, it would take half a
+// minute or more.
+const update_time_limit = 15s
+
 data WrongResult { stage: Text }
 data TooSlow { stage: Text, rounds_done: Int }
 
-fn stage(name: Str, run: fn() -> Bool fails agreement.SourceError) {
+fn stage(name: Str, run: fn() -> Bool fails SourceError | UpdateError<Int>) {
   start = Clock.monotonic()
   if not run() { fail WrongResult { stage: name } }
   Console.print("{name}: {Clock.monotonic() - start}")
 }
 
-fn quick_stage(name: Str, round: fn(Int) -> Bool fails agreement.SourceError) {
+fn quick_stage(name: Str, round: fn(Int) -> Bool fails SourceError | UpdateError<Int>) {
   start = Clock.monotonic()
   for n in 0..round_count {
     if not round(n) { fail WrongResult { stage: name } }
@@ -28,6 +32,26 @@ fn quick_stage(name: Str, round: fn(Int) -> Bool fails agreement.SourceError) {
   }
 
   Console.print("{name}, {round_count} times: {Clock.monotonic() - start}")
+}
+
+// Previews an update, and then applies it.
+fn large_update(
+  name: Str,
+  edit map: Agreement<Int, Int>,
+  steps: [Step<Int, Int>],
+  change_count: Int,
+) {
+  for call in ["previewing", "applying"] {
+    start = Clock.monotonic()
+    stage("{call} {name}", () => {
+      changes = if call == "applying" { map.apply(steps) } else { map.preview(steps) }
+      changes.size == change_count
+    })
+
+    if Clock.monotonic() - start > update_time_limit {
+      fail TooSlow { stage: name, rounds_done: 0 }
+    }
+  }
 }
 
 fn many_keys() {
@@ -52,6 +76,7 @@ fn many_keys() {
   })
 
   small_calls(edit map)
+  updates(edit map)
 
   stage("withdrawing every claim", () => {
     for source in ["acme", "bolton", "corey", "scale"] {
@@ -95,6 +120,52 @@ fn small_calls(edit map: Agreement<Int, Int>) {
   })
 }
 
+// Key 0 starts settled, with the help of "scale". The other multiples of 4 start disputed.
+fn updates(edit map: Agreement<Int, Int>) {
+  leave: List<Step<Int, Int>> = [:remove_source("scale"), :withdraw("acme", 1)]
+  come_back: List<Step<Int, Int>> = [
+    :add_source("scale", 0, "feed"),
+    :edition("scale", [(0, 40)]),
+    :set_weight("scale", 3),
+    :set_group("scale", none),
+    :submit("acme", 1, 40),
+  ]
+
+  quick_stage("small updates, with every kind of step", _ => {
+    map.preview(leave).size == 1 and map.apply(leave).size == 1 and map.apply(come_back).size == 1
+  })
+
+  quick_stage("listing the sources, and the claims of one with one key", _ => {
+    map.sources().has("scale") and map.claims_by("scale")?.size == 1
+  })
+
+  weights: List<Step<Int, Int>> = List.filled_by(1_000, n => :set_weight("corey", n))
+  large_update("1,000 weights for a source with every key", edit map, weights, key_count / 4)
+
+  edition: Step<Int, Int> = :edition("corey", List.filled_by(key_count, key => (key, 41)))
+  large_update("an edition with every key", edit map, [edition], key_count)
+}
+
+// A million claims from 1,000 sources in groups of two, which all cover the same keys.
+fn many_catalogs() {
+  names = List.filled_by(1_000, n => "source {n}")
+  var submissions = List<Step<Int, Int>>()
+  for n, name in names {
+    submissions.push(:add_source(name, 1, "pair {n / 2}"))
+    for key in 0..1_000 { submissions.push(:submit(name, key, 40)) }
+  }
+
+  var map = Agreement<Int, Int>.new(Rule { support: 500, lead: 1 })
+  large_update("a million submissions from 1,000 sources", edit map, submissions, 1_000)
+
+  entries = List.filled_by(1_000, key => (key, 42))
+  editions: List<Step<Int, Int>> = names.map(name => :edition(name, entries))
+  large_update("an edition from each of them", edit map, editions, 1_000)
+
+  removals: List<Step<Int, Int>> = names.map(name => :remove_source(name))
+  large_update("the removal of them all", edit map, removals, 1_000)
+}
+
 fn many_sources() {
   var map = Agreement<Int, Int>.new(Rule { support: crowd_size / 2, lead: 1 })
   stage("a crowd's claims on one key, in groups of two", () => {
@@ -112,4 +183,5 @@ fn many_sources() {
 fn main() {
   many_keys()
   many_sources()
+  many_catalogs()
 }
