@@ -3,7 +3,7 @@
 
 pub module
 
-part promises, steps, updates
+part promises, steps, updates, update_promises, proofs/updates
 
 must not panic
 

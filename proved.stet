@@ -4,7 +4,7 @@
 must not panic
 must terminate
 
-import ./agreement { Agreement }
+import ./agreement { Agreement, Step }
 
 pub type Grams = Decimal(2)
 
@@ -13,6 +13,7 @@ pub data Sample<K: Key + Copy + Owned, V: Key + Copy + Owned> {
   source: Text,
   key: K,
   value: V,
+  steps: List<Step<K, V>>,
 }
 
 pub fn text_to_text(edit sample: Sample<Text, Text>) { call_each(edit sample) }
@@ -22,7 +23,7 @@ pub fn text_to_optional(edit sample: Sample<Text, Int?>) { call_each(edit sample
 pub fn int_to_int(edit sample: Sample<Int, Int>) { call_each(edit sample) }
 
 fn call_each<K: Key + Copy + Owned, V: Key + Copy + Owned>(edit sample: Sample<K, V>) {
-  Sample { source, key, value, .. } = sample
+  Sample { source, key, value, steps, .. } = sample
   edit map = sample.map
 
   // A law is proved for the types that it's cited with.
@@ -41,4 +42,6 @@ fn call_each<K: Key + Copy + Owned, V: Key + Copy + Owned>(edit sample: Sample<K
   _ = (map.source(source), map.claim_by(source, key), map.sources().size, map.claims_by(source))
   _ = (map.settled().size, map.disputed().size, map.short_of_evidence().size)
   map.withdraw(source, key)
+  _ = map.preview(steps)
+  _ = map.apply(steps)
 }

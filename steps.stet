@@ -56,8 +56,23 @@ fn revise<K: Key + Copy + Owned, V: Key + Copy + Owned>(
   sources: Map<Text, Source>,
   steps: [Step<K, V>],
 ) -> Map<Text, Revision<K, V>> fails UpdateError<K> {
+  claim succeeds == are_good(steps, steps.size, sources)
+  claim if fails error { is_the_refusal(error, steps, sources) }
+  claim if succeeds {
+    every _, revision in result { revision.is_sound() }
+  }
+
+  claim if succeeds { revises_sources(result, steps, sources) }
+  claim if succeeds { revises_claims(result, steps) }
+
   var revisions = Map<Text, Revision<K, V>>()
   for position, step in steps {
+    invariant are_good(steps, position, sources)
+    invariant every _, made in revisions { made.is_sound() }
+    invariant revises_sources(revisions, steps[..position], sources)
+    invariant revises_claims(revisions, steps[..position])
+
+    prove identical(steps[..position + 1][..position], steps[..position])
     name = step.source()
     edit revision =
       revisions.get_or_insert_by(name, () => Revision<K, V> { source: sources.get(name) })
@@ -68,6 +83,17 @@ fn revise<K: Key + Copy + Owned, V: Key + Copy + Owned>(
 }
 
 fn Revision.take_step(edit self, step: Step<K, V>) fails Reason<K> {
+  claim succeeds == step.is_good(old @source)
+  claim if fails reason { step.is_bad_for(reason, old @source) }
+  claim if succeeds { @is_sound() and @source == step.leaves_source(old @source) }
+  claim if succeeds {
+    every key: K {
+      every stored: V? {
+        @claim_about(key, stored) == step.leaves_claim(key, (old self).claim_about(key, stored))
+      }
+    }
+  }
+
   current = @source else {
     :add_source(_, weight, group) = step else fail :unknown
     @source = Source { weight, group }
@@ -90,8 +116,19 @@ fn Revision.take_step(edit self, step: Step<K, V>) fails Reason<K> {
 
 fn read_edition<K: Key + Copy + Owned, V: Key + Copy + Owned>(entries: [(K, V)]) -> Map<K, V?>
     fails Reason<K> {
+  claim succeeds == agree(entries, entries.size)
+  claim if fails reason {
+    reason is :two_values(key) and first_disagree_on(entries, key)
+  }
+
+  claim if succeeds { are_edits_of(result, entries) }
+
   var edits = Map<K, V?>()
-  for (key, value) in entries {
+  for at, (key, value) in entries {
+    invariant agree(entries, at)
+    invariant are_edits_of(edits, entries[..at])
+
+    prove entries[..at + 1][..at] == entries[..at]
     if edits.get_or_insert(key, some(value)) != some(value) { fail :two_values(key) }
   }
 
