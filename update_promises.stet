@@ -124,3 +124,20 @@ spec fn first_disagree_on<K: Key + Copy + Owned, V: Key + Copy + Owned>(
     entries[at].0 == key and agree(entries, at) and not agree(entries, at + 1)
   }
 }
+
+// The second map has the sources and the claims that the steps leave in the first, and no others.
+spec fn is_updated<K: Key + Copy + Owned, V: Key + Copy + Owned>(
+  before: Agreement<K, V>,
+  after: Agreement<K, V>,
+  steps: [Step<K, V>],
+) -> Bool {
+  after.rule == before.rule
+    and (every name: Text {
+      after.source(name) == source_after(steps, name, before.source(name))
+    })
+    and every name: Text {
+      every key: K {
+        after.claim_by(name, key) == claim_after(steps, name, key, before.claim_by(name, key))
+      }
+    }
+}
