@@ -64,6 +64,7 @@ fn revise<K: Key + Copy + Owned, V: Key + Copy + Owned>(
 
   claim if succeeds { revises_sources(result, steps, sources) }
   claim if succeeds { revises_claims(result, steps) }
+  claim if succeeds { are_called_for(result, steps, steps.size, sources) }
 
   var revisions = Map<Text, Revision<K, V>>()
   for position, step in steps {
@@ -71,6 +72,7 @@ fn revise<K: Key + Copy + Owned, V: Key + Copy + Owned>(
     invariant every _, made in revisions { made.is_sound() }
     invariant revises_sources(revisions, steps[..position], sources)
     invariant revises_claims(revisions, steps[..position])
+    invariant are_called_for(revisions, steps, position, sources)
 
     prove identical(steps[..position + 1][..position], steps[..position])
     name = step.source()
@@ -93,6 +95,9 @@ fn Revision.take_step(edit self, step: Step<K, V>) fails Reason<K> {
       }
     }
   }
+
+  claim every key, _ in @edits { (old @edits).has(key) or step.names(key) }
+  claim step.reworks_source() or @keeps_claims == old @keeps_claims
 
   current = @source else {
     :add_source(_, weight, group) = step else fail :unknown

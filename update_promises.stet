@@ -141,3 +141,26 @@ spec fn is_updated<K: Key + Copy + Owned, V: Key + Copy + Owned>(
       }
     }
 }
+
+// A step names the key, or reweighs, regroups, replaces or removes a source that has a claim on it.
+spec fn concern<K: Key + Copy + Owned, V: Key + Copy + Owned>(
+  steps: [Step<K, V>],
+  map: Agreement<K, V>,
+  key: K,
+) -> Bool {
+  any step in steps {
+    step.names(key) or (step.reworks_source() and map.claim_by(step.source(), key) is not none)
+  }
+}
+
+spec fn Step.names(self, key: K) -> Bool {
+  match self {
+    :submit(_, named, _) | :withdraw(_, named) => named == key
+    :edition(_, entries) => value_in(entries, key) is not none
+    else => false
+  }
+}
+
+spec fn Step.reworks_source(self) -> Bool {
+  self is :set_weight(_, _) | :set_group(_, _) | :edition(_, _) | :remove_source(_)
+}

@@ -19,6 +19,9 @@ pub fn Agreement.apply(edit self, steps: [Step<K, V>]) -> List<Change<K, V>> fai
     (old self).preview(steps) fails foreseen and foreseen == error
   }
 
+  // Nothing is counted but what the plan counts.
+  claim if succeeds { votes.tally.calls.size <= (old self).plan(steps).claims.size }
+
   plan = @plan(steps)
   changes = @changes_to(plan.answers)
   @store(plan)
@@ -27,6 +30,8 @@ pub fn Agreement.apply(edit self, steps: [Step<K, V>]) -> List<Change<K, V>> fai
 
 // Returns what `apply` would, and changes nothing.
 pub fn Agreement.preview(self, steps: [Step<K, V>]) -> List<Change<K, V>> fails UpdateError<K> {
+  claim if succeeds { votes.tally.calls.size <= @plan(steps).claims.size }
+
   @changes_to(@plan(steps).answers)
 }
 
@@ -45,6 +50,13 @@ fn Agreement.plan(self, steps: [Step<K, V>]) -> Plan<K, V> fails UpdateError<K> 
   claim if succeeds { result.fits(self) }
   claim if succeeds { revises_sources(result.revisions, steps, @sources) }
   claim if succeeds { revises_claims(result.revisions, steps) }
+
+  // It takes up only the keys that the steps concern, and makes no more counts than it has keys.
+  claim if succeeds {
+    every key, _ in result.claims { concern(steps, self, key) }
+  }
+
+  claim votes.tally.calls.size <= if succeeds { result.claims.size } else { 0 }
 
   revisions = revise(@sources, steps)
   claims = @touched_by(revisions)
@@ -161,6 +173,7 @@ fn recount<K: Key + Copy + Owned, V: Key + Copy + Owned>(
     every name, _ in claims { revised_source(revisions, sources, name) is not none }
   }
 
+  claim votes.tally.calls.size <= touched.size
   claim every key: K { result.has(key) == touched.has(key) }
   claim every key, listed in result { is_recounted(listed, touched[key], revisions, sources, rule) }
 

@@ -230,3 +230,23 @@ spec fn answer_to_store<K: Key + Copy + Owned, V: Key + Copy + Owned>(
 ) -> Answer<V>? {
   if answers.get(key) is some(listed) { listed } else { lists.get(key) }
 }
+
+// One of the first `count` steps is behind each reason that a revision has to touch a key.
+spec fn are_called_for<K: Key + Copy + Owned, V: Key + Copy + Owned>(
+  revisions: Map<Text, Revision<K, V>>,
+  steps: [Step<K, V>],
+  count: Int,
+  sources: Map<Text, Source>,
+) -> Bool {
+  count <= steps.size and every name, revision in revisions {
+    (every key: K {
+      if revision.edits.has(key) {
+        any at in 0..count { steps[at].names(key) }
+      }
+    })
+      and if sources.has(name)
+          and (not revision.keeps_claims or revision.source != sources.get(name)) {
+            any at in 0..count { steps[at].source() == name and steps[at].reworks_source() }
+          }
+  }
+}
