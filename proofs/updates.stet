@@ -215,10 +215,6 @@ proof fn planned_answer_is_current<K: Key + Copy + Owned, V: Key + Copy + Owned>
   if plan.claims.get(key) is some(claims) {
     stored_sources_vote_alike(claims, plan.revisions, map.sources, sources)
   } else if map.claims.get(key) is some(claims) {
-    prove every name, _ in claims {
-      if plan.revisions.get(name) is some(revision) { not revision.touches(map, name, key) }
-    }
-
     other_sources_are_ignored(claims, map.sources, sources)
   }
 }
