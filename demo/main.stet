@@ -1,7 +1,7 @@
 // A program that uses the package. Three suppliers' catalogs give the weights of parts in grams,
 // and two of them turn out to be copying each other.
 
-import agreement { Agreement, Answer, Change, Rule }
+import agreement { Agreement, Answer, Change, Rule, Step }
 
 fn describe(answer: Answer<Int>) -> Text {
   match answer {
@@ -51,4 +51,12 @@ fn main() {
 
   parts.withdraw("Corey", "bolt")
   print_lists("Corey withdraws its bolt:", parts)
+
+  update: List<Step<Text, Int>> = [:edition("Corey", [("nut", 12), ("pin", 5)])]
+  print_changes("Corey's new edition would change:", parts.preview(update))
+  _ = parts.apply(update)
+  print_lists("With that edition:", parts)
+  if parts.claims_by("Corey") is some(claims) {
+    Console.print("Corey now lists {claims.keys().sorted().join(" and ")}.")
+  }
 }

@@ -22,6 +22,14 @@ test "the bolt's weight follows the evidence" {
       nut: 12 g
       bolt: 40 g
       washer: 3 g
+    Corey's new edition would change:
+      washer: 3 g -> short of evidence
+      pin: short of evidence -> 5 g
+    With that edition:
+      nut: 12 g
+      bolt: 40 g
+      pin: 5 g
+    Corey now lists nut and pin.
 
     """
 }
