@@ -42,6 +42,21 @@ fn call_each<K: Key + Copy + Owned, V: Key + Copy + Owned>(edit sample: Sample<K
   _ = (map.source(source), map.claim_by(source, key), map.sources().size, map.claims_by(source))
   _ = (map.settled().size, map.disputed().size, map.short_of_evidence().size)
   map.withdraw(source, key)
-  _ = map.preview(steps)
-  _ = map.apply(steps)
+  _ = preview_agrees(edit map, steps)
+}
+
+// A preview returns the same changes as applying does, or fails with the same error.
+fn preview_agrees<K: Key + Copy + Owned, V: Key + Copy + Owned>(
+  edit map: Agreement<K, V>,
+  steps: [Step<K, V>],
+) -> Bool {
+  claim result
+
+  foreseen = map.preview(steps) catch refusal {
+    _ = map.apply(steps) catch error { return error == refusal }
+    return false
+  }
+
+  changes = map.apply(steps) catch _ { return false }
+  changes == foreseen
 }

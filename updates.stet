@@ -13,24 +13,35 @@ pub fn Agreement.apply(edit self, steps: [Step<K, V>]) -> List<Change<K, V>> fai
   claim if succeeds { is_updated(old self, self, steps) }
   claim if succeeds { are_the_changes(result, old self, self) }
 
-  // A preview says just the same.
-  claim if succeeds { identical(result, (old self).preview(steps)) }
-  claim if fails error {
-    (old self).preview(steps) fails foreseen and foreseen == error
-  }
-
   // Nothing is counted but what the plan counts.
-  claim if succeeds { votes.tally.calls.size <= (old self).plan(steps).claims.size }
+  claim if succeeds {
+    last Agreement<K, V>.plan returned made and votes.tally.calls.size <= made.claims.size
+  }
 
   plan = @plan(steps)
   changes = @changes_to(plan.answers)
-  @store(plan)
+  spec planned = plan
+
+  // The map hasn't changed so far, and nothing can fail from here on.
+  store_sources(edit @sources, edit @keys_by_source, plan.revisions)
+  store_answers(edit @lists, plan.answers)
+  store_claims(edit @claims, take plan.claims)
+
+  prove are_revised(@claims, old self, planned.revisions)
+  prove every key: K {
+    is_current(@lists.get(key), @claims.get(key), @sources, @rule)
+  } by {
+    planned_answer_is_current(planned, old self, @sources, key)
+  }
+
   changes
 }
 
-// Returns what `apply` would, and changes nothing.
+// Returns what `apply` would, and changes nothing. The claim that they agree is in proved.stet.
 pub fn Agreement.preview(self, steps: [Step<K, V>]) -> List<Change<K, V>> fails UpdateError<K> {
-  claim if succeeds { votes.tally.calls.size <= @plan(steps).claims.size }
+  claim if succeeds {
+    last Agreement<K, V>.plan returned made and votes.tally.calls.size <= made.claims.size
+  }
 
   @changes_to(@plan(steps).answers)
 }
@@ -101,7 +112,7 @@ fn Agreement.revise_claims(
   revision: Revision<K, V>,
 ) {
   proved require every key: K {
-    touched_claim(touched, self, name, key) == @claim_by(name, key)
+    touched_claim(touched, self, name, key) == claim_in(@claims, name, key)
   }
 
   claim every other: Text {
@@ -188,8 +199,13 @@ fn recount<K: Key + Copy + Owned, V: Key + Copy + Owned>(
     }
 
     cast = claims.map((name, value) => {
-      source =
-        revised_source(revisions, sources, name) else panic("a source that's removed has no claims")
+      revised = if revisions.get(name) is some(revision) {
+        revision.source
+      } else {
+        sources.get(name)
+      }
+
+      source = revised else panic("a source that's removed has no claims")
       Vote { value, weight: source.weight, group: source.group }
     })
 
@@ -198,14 +214,6 @@ fn recount<K: Key + Copy + Owned, V: Key + Copy + Owned>(
   }
 
   answers
-}
-
-fn revised_source<K: Key + Copy + Owned, V: Key + Copy + Owned>(
-  revisions: Map<Text, Revision<K, V>>,
-  sources: Map<Text, Source>,
-  name: Str,
-) -> read Source? {
-  if revisions.get(name) is some(revision) { revision.source } else { sources.get(name) }
 }
 
 // A key that's in no list is short of evidence, so joining or leaving that list isn't a change.
@@ -247,30 +255,6 @@ fn Agreement.changes_to(self, answers: Map<K, Answer<V>?>) -> List<Change<K, V>>
   }
 
   changes
-}
-
-// This is the only part of an update that changes the map, and it can't fail.
-fn Agreement.store(edit self, take plan: Plan<K, V>) {
-  proved require plan.fits(self)
-  spec revisions = old plan.revisions
-  claim @rule == old @rule
-  claim every name: Text {
-    @source(name) == revised_source(revisions, old @sources, name)
-  }
-
-  claim are_revised(@claims, old self, revisions)
-  claim every key: K { @answer(key) == answer_in(old plan.answers, old self, key) }
-
-  store_sources(edit @sources, edit @keys_by_source, plan.revisions)
-  store_answers(edit @lists, plan.answers)
-  store_claims(edit @claims, take plan.claims)
-
-  prove are_revised(@claims, old self, revisions)
-  prove every key: K {
-    is_current(@lists.get(key), @claims.get(key), @sources, @rule)
-  } by {
-    planned_answer_is_current(old plan, old self, @sources, key)
-  }
 }
 
 fn store_sources<K: Key + Copy + Owned, V: Key + Copy + Owned>(

@@ -12,6 +12,14 @@ spec fn Revision.is_sound(self) -> Bool {
   @source is not none or (not @keeps_claims and @edits.is_empty())
 }
 
+spec fn revised_source<K: Key + Copy + Owned, V: Key + Copy + Owned>(
+  revisions: Map<Text, Revision<K, V>>,
+  sources: Map<Text, Source>,
+  name: Str,
+) -> Source? {
+  if revisions.get(name) is some(revision) { revision.source } else { sources.get(name) }
+}
+
 spec fn revised_claim<K: Key + Copy + Owned, V: Key + Copy + Owned>(
   revisions: Map<Text, Revision<K, V>>,
   name: Str,
@@ -64,13 +72,14 @@ spec fn touched_claim<K: Key + Copy + Owned, V: Key + Copy + Owned>(
   name: Str,
   key: K,
 ) -> V? {
-  if touched.get(key) is some(claims) { claims.get(name) } else { map.claim_by(name, key) }
+  if touched.get(key) is some(claims) { claims.get(name) } else { claim_in(map.claims, name, key) }
 }
 
 // Whether a source's revision makes a key one of those that are recounted.
 spec fn Revision.touches(self, map: Agreement<K, V>, name: Str, key: K) -> Bool {
   @edits.has(key)
-    or (map.claim_by(name, key) is not none and (not @keeps_claims or @source != map.source(name)))
+    or (claim_in(map.claims, name, key) is not none
+      and (not @keeps_claims or @source != map.sources.get(name)))
 }
 
 spec fn revised_votes<K: Key + Copy + Owned, V: Key + Copy + Owned>(
@@ -160,7 +169,8 @@ spec fn are_revised<K: Key + Copy + Owned, V: Key + Copy + Owned>(
 ) -> Bool {
   every name: Text {
     every key: K {
-      claim_in(stored, name, key) == revised_claim(revisions, name, key, map.claim_by(name, key))
+      claim_in(stored, name, key)
+        == revised_claim(revisions, name, key, claim_in(map.claims, name, key))
     }
   }
 }
@@ -171,7 +181,8 @@ spec fn Plan.fits(self, map: Agreement<K, V>) -> Bool {
     and are_touched(@claims, map, @revisions)
     and (every key: K { @answers.has(key) == @claims.has(key) })
     and every key, listed in @answers {
-      is_recounted(listed, @claims[key], @revisions, map.sources, map.rule)
+      @claims.get(key) is some(claims)
+        and is_recounted(listed, claims, @revisions, map.sources, map.rule)
     }
 }
 
@@ -187,7 +198,7 @@ spec fn are_touched<K: Key + Copy + Owned, V: Key + Copy + Owned>(
     and every name: Text {
       every key: K {
         touched_claim(touched, map, name, key)
-          == revised_claim(revisions, name, key, map.claim_by(name, key))
+          == revised_claim(revisions, name, key, claim_in(map.claims, name, key))
       }
     }
 }

@@ -1,0 +1,33 @@
+#!/bin/sh
+# Adds the package to a new program with types of its own, and proves that program's
+# `must not panic`. That can fail while the package's own proofs pass, as it does if a
+# `proved require` here calls code that isn't known to return.
+set -e
+package=$(cd "$(dirname "$0")/.." && pwd)
+work=$(mktemp -d)
+trap 'rm -rf "$work"' EXIT
+cd "$work"
+stet new app tool empty
+cd app
+stet add "$package" local/agreement
+rm -f src/*.tests
+cat > src/main.stet <<'END'
+must not panic
+
+import local/agreement { Agreement, Rule, Step }
+
+data Part { maker: Text, number: u32 }
+
+fn main() {
+  var colors = Agreement<Part, List<Text>>.new(Rule { support: 3, lead: 2 })
+  bolt = Part { maker: "Acme", number: 1 }
+  colors.add_source("Acme", 2)
+  colors.submit("Acme", bolt, ["red"])
+  _ = colors.set_weight("Acme", 3)
+  update: List<Step<Part, List<Text>>> = [:edition("Acme", [(bolt, ["red", "blue"])])]
+  Console.print("{colors.preview(update).size} foreseen")
+  Console.print("{colors.apply(update).size} changed")
+  Console.print("{colors.claims_by("Acme")?.size else 0} listed")
+}
+END
+stet prove --thorough
