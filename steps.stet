@@ -133,7 +133,6 @@ fn read_edition<K: Key + Copy + Owned, V: Key + Copy + Owned>(entries: [(K, V)])
     invariant agree(entries, at)
     invariant are_edits_of(edits, entries[..at])
 
-    prove entries[..at + 1][..at] == entries[..at]
     if edits.get_or_insert(key, some(value)) != some(value) { fail :two_values(key) }
   }
 

@@ -245,10 +245,6 @@ fn Agreement.changes_to(self, answers: Map<K, Answer<V>?>) -> List<Change<K, V>>
         or changes.any(change => change.key == done)
     }
 
-    invariant every i in 0..changes.size {
-      every j in 0..i { changes[i].key != changes[j].key }
-    }
-
     before = @answer(key)
     after = listed else :short_of_evidence
     if after != before { changes.push(Change { key, before, after }) }
@@ -312,15 +308,6 @@ fn Revision.revise_keys(self, edit keys: Set<K>) {
 
   if not @keeps_claims { keys = Set() }
   for key, edited in @edits {
-    invariant every other: K {
-      keys.has(other)
-        == if _rest.has(other) {
-          @keeps_claims and (old keys).has(other)
-        } else {
-          @has_claim(other, (old keys).has(other))
-        }
-    }
-
     if edited is none { keys.swap_remove(key) } else { keys.add(key) }
   }
 }
@@ -331,18 +318,7 @@ fn store_answers<K: Key + Copy + Owned, V: Key + Copy + Owned>(
 ) {
   claim every key: K { lists.get(key) == answer_to_store(answers, old lists, key) }
 
-  for key, answer in answers {
-    invariant every other: K {
-      lists.get(other)
-        == if _rest.has(other) {
-          (old lists).get(other)
-        } else {
-          answer_to_store(answers, old lists, other)
-        }
-    }
-
-    lists.set(key, answer)
-  }
+  for key, answer in answers { lists.set(key, answer) }
 }
 
 fn store_claims<K: Key + Copy + Owned, V: Key + Copy + Owned>(
