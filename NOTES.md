@@ -1,7 +1,7 @@
 # Notes
 
 ## Open questions about the spec
-None.
+**What should copying a source that has no group do?** The ticket says that a copy joins its original's group, and none of its cases copies a source without one. If both stayed independent, they'd add up, against rule 2: a source of weight 2 and its copy would meet a required support of 3 on one catalog's word. So for now the call puts the two in a new group, under a name that no source's group has. That changes the original's group, which the ticket doesn't ask for. The other way to keep rule 2 is to refuse the copy until the user has grouped the original, which takes a new error and a second call.
 
 ## Rules that must always hold
 1. A value is settled exactly when it has the required support and the required lead over every other value. A tie never settles.
@@ -14,6 +14,8 @@ None.
 8. An applied update leaves what its steps would have left one by one, and returns exactly the keys whose answer at the end differs from that at the start.
 9. A preview says just what applying would, whether that's changes or an error.
 10. An update visits only the keys that its steps name, and those of the sources that they reweigh, regroup, replace or remove. A key isn't recounted for every step that touches it.
+11. A new copy has exactly the claims that its original has, and is in one group with it, so that rule 2 covers them.
+12. Copying visits only the original's keys, and returns exactly those whose answer changed. A refused copy changes nothing.
 
 ## Other rules
 - A key is disputed only once some value has the required support. So a tie below that is short of evidence.
@@ -28,3 +30,4 @@ None.
 - A source stays until an update removes it. A weight of 0 silences it.
 - Names are compared exactly, and a group has nothing to do with a source of the same name.
 - The required support and lead are fixed when a map is made, and are the same for all its keys.
+- A group that was made for a copy is a group like any other. Sources can join or leave it, and the original stays in it if the copy is removed.
