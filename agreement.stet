@@ -91,6 +91,26 @@ pub fn Agreement.add_source(edit self, name: Str, weight: Weight, group: Str? = 
   }
 }
 
+// Adds a source that starts with the original's claims, in the original's group. It doesn't follow
+// the original after that. Returns the keys whose answer changed, in no particular order.
+pub fn Agreement.copy_source(
+  edit self,
+  original: Str,
+  name: Str,
+  weight: Weight,
+) -> List<Change<K, V>> fails SourceError {
+  claims = @claims_by(original) else fail :unknown(original)
+  if @sources.has(name) { fail :duplicate(name) }
+  steps: List<Step<K, V>> = [
+    :add_source(name, weight, @sources[original].group),
+    :edition(name, claims.into_list()),
+  ]
+
+  @apply(steps) catch _ {
+    panic("the names were checked, and a Map gives no key two values")
+  }
+}
+
 // Changes a source's weight, and returns the keys whose answer changed, in no particular order.
 pub fn Agreement.set_weight(edit self, source: Str, weight: Weight) -> List<Change<K, V>>
     fails SourceError {

@@ -131,6 +131,15 @@ test "a new weight or group doesn't revisit a key that the source has no claim a
   expect grams.disputed().size == 2
 }
 
+test "a copy doesn't visit a key that its original has no claim about" {
+  var grams = catalogs()
+  grams.submit("acme", "bolt", 40)
+  grams.submit("bolton", "nut", 12)
+  grams.lists.set("nut", :disputed)
+  expect grams.copy_source("acme", "ewing", 9).map(change => change.key) == ["bolt"]
+  expect grams.disputed().keys() == ["nut"]
+}
+
 test "a dispute can be explained by its claims and their support" {
   var grams = catalogs()
   for source in ["acme", "bolton"] { grams.submit(source, "bolt", 40) }

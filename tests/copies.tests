@@ -1,0 +1,80 @@
+// Copies of sources, as a user sees them. Each test starts from the same three catalogs.
+
+import agreement { Agreement, Change, Rule, Source }
+
+// Bolt is disputed, nut is settled on 10, pin is settled on 5, and clip is short of evidence.
+fn catalogs() -> Agreement<Text, Int> {
+  var grams = Agreement<Text, Int>.new(Rule { support: 3, lead: 2 })
+  grams.add_source("Acme", 3, group: "feed")
+  grams.add_source("Bolton", 2, group: "feed")
+  grams.add_source("Corey", 2)
+  for source in ["Acme", "Bolton"] { grams.submit(source, "bolt", 40) }
+  grams.submit("Corey", "bolt", 42)
+  for source in ["Acme", "Bolton", "Corey"] { grams.submit(source, "nut", 10) }
+  grams.submit("Acme", "pin", 5)
+  grams.submit("Bolton", "clip", 7)
+  grams
+}
+
+fn acme_claims() -> Map<Text, Int> { Map.of_pairs([("bolt", 40), ("nut", 10), ("pin", 5)]) }
+
+test "a copy has its own weight, and its original's group and claims" {
+  var grams = catalogs()
+  expect grams.copy_source("Acme", "Dunn", 1).is_empty()
+  expect grams.sources()["Dunn"] == Source { weight: 1, group: "feed" }
+  expect grams.claims_by("Dunn") == acme_claims()
+  expect grams.source("Acme") == Source { weight: 3, group: "feed" }
+  expect grams.claims_by("Acme") == acme_claims()
+}
+
+test "a copy returns the keys whose answer changed, and not those whose support did" {
+  var grams = catalogs()
+  expect grams.copy_source("Bolton", "Dunn", 4).sorted_by(change => change.key) == [
+    Change { key: "bolt", before: :disputed, after: :settled(40) },
+    Change { key: "clip", before: :short_of_evidence, after: :settled(7) },
+  ]
+
+  expect grams.answer("nut") == :settled(10) and grams.support("nut")[10] == 6
+  expect grams.disputed().is_empty() and grams.short_of_evidence().is_empty()
+}
+
+test "a copy and its original don't follow each other's claims or weights" {
+  var grams = catalogs()
+  _ = grams.copy_source("Bolton", "Dunn", 4)
+  grams.submit("Bolton", "clip", 8)
+  grams.withdraw("Dunn", "nut")
+  expect grams.claims_by("Bolton") == Map.of_pairs([("bolt", 40), ("nut", 10), ("clip", 8)])
+  expect grams.claims_by("Dunn") == Map.of_pairs([("bolt", 40), ("clip", 7)])
+  expect grams.answer("clip") == :settled(7)
+
+  _ = grams.set_weight("Bolton", 1)
+  expect grams.source("Dunn")?.weight == 4
+  _ = grams.set_weight("Dunn", 9)
+  expect grams.source("Bolton")?.weight == 1
+}
+
+test "a copy outlives its original, and can be copied in its turn" {
+  var grams = catalogs()
+  _ = grams.copy_source("Acme", "Dunn", 3)
+  expect grams.apply([:remove_source("Acme")]).is_empty()
+  expect grams.claims_by("Dunn") == acme_claims()
+  expect grams.copy_source("Dunn", "Acme", 5)
+    == [Change { key: "bolt", before: :disputed, after: :settled(40) }]
+}
+
+test "an unknown original is refused ahead of a name that's taken, and neither changes anything" {
+  var grams = catalogs()
+  expect grams.copy_source("Nobody", "Dunn", 4) fails :unknown("Nobody")
+  expect grams.copy_source("Nobody", "Corey", 4) fails :unknown("Nobody")
+  expect grams.copy_source("Acme", "Corey", 4) fails :duplicate("Corey")
+  expect grams.copy_source("Acme", "Acme", 4) fails :duplicate("Acme")
+  expect grams == catalogs()
+}
+
+test "an original with no claims gives a copy with none" {
+  var grams = catalogs()
+  grams.add_source("Eaton", 2, group: "web")
+  expect grams.copy_source("Eaton", "Dunn", 0).is_empty()
+  expect grams.sources()["Dunn"] == Source { weight: 0, group: "web" }
+  expect grams.claims_by("Dunn") == Map<Text, Int>()
+}
