@@ -91,8 +91,9 @@ pub fn Agreement.add_source(edit self, name: Str, weight: Weight, group: Str? = 
   }
 }
 
-// Adds a source that starts with the original's claims, in the original's group. It doesn't follow
-// the original after that. Returns the keys whose answer changed, in no particular order.
+// Adds a source that starts with the original's claims, in the original's group. If that has no
+// group, the two are put in a new one, or else they'd add up. The copy doesn't follow the original
+// after that. Returns the keys whose answer changed, in no particular order.
 pub fn Agreement.copy_source(
   edit self,
   original: Str,
@@ -101,14 +102,24 @@ pub fn Agreement.copy_source(
 ) -> List<Change<K, V>> fails SourceError {
   claims = @claims_by(original) else fail :unknown(original)
   if @sources.has(name) { fail :duplicate(name) }
+  group = @sources[original].group else new_group(original, @sources)
   steps: List<Step<K, V>> = [
-    :add_source(name, weight, @sources[original].group),
+    :set_group(original, group),
+    :add_source(name, weight, group),
     :edition(name, claims.into_list()),
   ]
 
   @apply(steps) catch _ {
     panic("the names were checked, and a Map gives no key two values")
   }
+}
+
+// Names a group for a source and its copies. No source may be in it already, or that one would stop
+// counting for itself.
+fn new_group(original: Str, sources: Map<Text, Source>) -> Text {
+  var group = "{original} and copies"
+  while sources.any((_, source) => source.group == group) { group.add("+") }
+  group
 }
 
 // Changes a source's weight, and returns the keys whose answer changed, in no particular order.

@@ -78,3 +78,52 @@ test "an original with no claims gives a copy with none" {
   expect grams.sources()["Dunn"] == Source { weight: 0, group: "web" }
   expect grams.claims_by("Dunn") == Map<Text, Int>()
 }
+
+test "a source with no group can't settle a key by being copied" {
+  var grams = catalogs()
+  grams.submit("Corey", "washer", 2)
+  expect grams.copy_source("Corey", "Dunn", 2).is_empty()
+  expect grams.copy_source(each("Corey", "Dunn"), "Eaton", 2).is_empty()
+  expect grams.support("washer")[2] == 2 and grams.support("bolt")[42] == 2
+  for name in ["Corey", "Dunn", "Eaton"] {
+    expect grams.source(name) == Source { weight: 2, group: "Corey and copies" }
+  }
+}
+
+test "a heavier copy of a source with no group counts in its place" {
+  var grams = catalogs()
+  expect grams.copy_source("Corey", "Dunn", 5)
+    == [Change { key: "bolt", before: :disputed, after: :settled(42) }]
+  expect grams.support("bolt")[42] == 5 and grams.source("Corey")?.weight == 2
+}
+
+test "the group that's made for a copy takes in no other source" {
+  var grams = catalogs()
+  _ = grams.set_group("Acme", "Corey and copies+")
+  _ = grams.set_group("Bolton", "Corey and copies")
+  expect grams.copy_source("Corey", "Dunn", 2).is_empty()
+  expect grams.support("nut")[10] == 7
+  for name in ["Corey", "Dunn"] { expect grams.source(name)?.group == "Corey and copies++" }
+}
+
+test "the group that's made for a copy can be left, and outlasts the copy" {
+  var grams = catalogs()
+  _ = grams.copy_source("Corey", "Dunn", 2)
+  _ = grams.set_group("Dunn", none)
+  expect grams.support("bolt")[42] == 4
+  _ = grams.apply([:remove_source("Dunn")])
+  expect grams.source("Corey")?.group == "Corey and copies"
+}
+
+test "an empty group name is a group that a copy joins" {
+  var grams = catalogs()
+  _ = grams.set_group("Corey", "")
+  _ = grams.copy_source("Corey", "Dunn", 2)
+  for name in ["Corey", "Dunn"] { expect grams.source(name)?.group == "" }
+}
+
+test "a refused copy gives its original no group" {
+  var grams = catalogs()
+  expect grams.copy_source("Corey", "Acme", 2) fails :duplicate("Acme")
+  expect grams == catalogs()
+}
