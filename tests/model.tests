@@ -332,6 +332,33 @@ fn failure_of<T, K: Owned>(run: fn() -> T fails UpdateError<K>) -> UpdateError<K
   none
 }
 
+fn expect_update<K: Key + Copy + Owned, V: Key + Copy + Owned>(
+  edit map: Agreement<K, V>,
+  edit model: Model<K, V>,
+  update: [UpdateStep],
+  world: World<K, V>,
+) {
+  var steps = copy update, sent = update.map(step => world.step(step))
+
+  // Most long updates have a bad step, so each is sent again without it, until it's taken.
+  while failure_of(() => model.updated(steps, world)) is some(error) {
+    expect failure_of(() => map.preview(sent)) == error
+    expect failure_of(() => map.apply(sent)) == error
+    expect map == model.rebuilt()
+    _ = (steps.remove(error.position), sent.remove(error.position))
+  }
+
+  earlier = model
+  model = earlier.updated(steps, world)
+  changes = map.preview(sent)
+  expect map.apply(sent) == changes
+  expect_changes(changes, earlier, model, world)
+  expect_same(map, model, world)
+
+  // Single calls can carry on from here, since they'd have made the very same map.
+  expect map == model.rebuilt()
+}
+
 fn expect_updates<K: Key + Copy + Owned, V: Key + Copy + Owned>(
   world: World<K, V>,
   rule: Rule,
@@ -339,27 +366,7 @@ fn expect_updates<K: Key + Copy + Owned, V: Key + Copy + Owned>(
 ) {
   var model = Model<K, V> { rule, sources: world.sources, claims: [] }
   var map = model.rebuilt()
-  for update in updates {
-    var steps = copy update, sent = update.map(step => world.step(step))
-
-    // Most long updates have a bad step, so each is sent again without it, until it's taken.
-    while failure_of(() => model.updated(steps, world)) is some(error) {
-      expect failure_of(() => map.preview(sent)) == error
-      expect failure_of(() => map.apply(sent)) == error
-      expect map == model.rebuilt()
-      _ = (steps.remove(error.position), sent.remove(error.position))
-    }
-
-    earlier = model
-    model = earlier.updated(steps, world)
-    changes = map.preview(sent)
-    expect map.apply(sent) == changes
-    expect_changes(changes, earlier, model, world)
-    expect_same(map, model, world)
-
-    // Single calls can carry on from here, since they'd have made the very same map.
-    expect map == model.rebuilt()
-  }
+  for update in updates { expect_update(edit map, edit model, update, world) }
 }
 
 test "updates agree with the model" (
@@ -405,4 +412,94 @@ test "updates agree with the model on the largest weights and rules" {
   most = Int.max_value()
   world = World { ..small_world(Part.all, Grams.all), weights: [0, 1, most - 1, most] }
   expect_updates(world, Rule { support: each(1, most), lead: each(1, most) }, many_updates(300))
+}
+
+// Each copy follows an update, which lets the sources drift apart, and may free a name for it.
+data Round { update: List<UpdateStep>, original: Pick, name: Pick, weight: Pick }
+
+fn expect_copy<K: Key + Copy + Owned, V: Key + Copy + Owned>(
+  edit map: Agreement<K, V>,
+  edit model: Model<K, V>,
+  round: Round,
+  world: World<K, V>,
+) {
+  original = Int(round.original) % model.sources.size
+  added = Int(round.name) % model.sources.size
+  (from, to, weight) = (name_of(original), name_of(added), pick(world.weights, round.weight))
+  if model.removed.has(original) {
+    expect map.copy_source(from, to, weight) fails :unknown(from)
+  } else if not model.removed.has(added) {
+    expect map.copy_source(from, to, weight) fails :duplicate(to)
+  } else {
+    earlier = model
+    changes = map.copy_source(from, to, weight)
+
+    // An original with no group may be given any that no source was in.
+    if model.sources[original].group is none {
+      group = map.sources()[from].group
+      expect group is not none
+      for at, source in model.sources { expect model.removed.has(at) or source.group != group }
+      model.sources[original].group = group
+    }
+
+    model.removed.swap_remove(added)
+    model.sources[added] = Source { ..model.sources[original], weight }
+    for made in earlier.claims {
+      if made.source == original { model.claims.push(Claim { ..made, source: added }) }
+    }
+
+    expect_changes(changes, earlier, model, world)
+    if weight <= model.sources[original].weight { expect changes.is_empty() }
+  }
+
+  expect_same(map, model, world)
+  expect map == model.rebuilt()
+}
+
+fn expect_copies<K: Key + Copy + Owned, V: Key + Copy + Owned>(
+  world: World<K, V>,
+  rule: Rule,
+  rounds: [Round],
+) {
+  var model = Model<K, V> { rule, sources: world.sources, claims: [] }
+  var map = model.rebuilt()
+  for round in rounds {
+    expect_update(edit map, edit model, round.update, world)
+    expect_copy(edit map, edit model, round, world)
+  }
+}
+
+test "copies agree with the model" (
+  support: SmallThreshold,
+  lead: SmallThreshold,
+  rounds: List<Round>,
+) {
+  expect_copies(small_world(Part.all, Grams.all), Rule { support, lead }, rounds)
+}
+
+// Most of these updates end by removing the source that has the copy's name.
+fn many_rounds(count: Size) -> List<Round> {
+  var rng = random.new(13)
+  many_updates(count).map(steps => {
+    var update = copy steps
+    (original, name, weight) = (random_pick(edit rng), random_pick(edit rng), random_pick(edit rng))
+    if rng.below(4) > 0 { update.push(UpdateStep { source: name, action: :remove }) }
+    Round { update, original, name, weight }
+  })
+}
+
+test "copies agree with the model over a long run" {
+  rule = Rule { support: each(1, 4, 7), lead: each(1, 2, 5) }
+  expect_copies(small_world(Part.all, Grams.all), rule, many_rounds(300))
+}
+
+test "copies agree with the model on keys and values that may be none" {
+  world = small_world<Text?, Int?>(["bolt", "", none], [none, 0, 1])
+  expect_copies(world, Rule { support: 4, lead: 2 }, many_rounds(300))
+}
+
+test "copies agree with the model on the largest weights and rules" {
+  most = Int.max_value()
+  world = World { ..small_world(Part.all, Grams.all), weights: [0, 1, most - 1, most] }
+  expect_copies(world, Rule { support: each(1, most), lead: each(1, most) }, many_rounds(300))
 }
