@@ -1,5 +1,5 @@
 // Runs the package at a real size: a million keys with three claims each, one key that thousands of
-// sources make a claim about, and updates of a million claims.
+// sources make a claim about, and updates and copies of a million claims.
 
 import agreement { Agreement, Rule, SourceError, Step, UpdateError }
 
@@ -77,6 +77,7 @@ fn many_keys() {
 
   small_calls(edit map)
   updates(edit map)
+  copies(edit map)
 
   stage("withdrawing every claim", () => {
     for source in ["acme", "bolton", "corey", "scale"] {
@@ -144,6 +145,27 @@ fn updates(edit map: Agreement<Int, Int>) {
 
   edition: Step<Int, Int> = :edition("corey", List.filled_by(key_count, key => (key, 41)))
   large_update("an edition with every key", edit map, [edition], key_count)
+}
+
+// Every key starts settled by "corey", at a weight of 999.
+fn copies(edit map: Agreement<Int, Int>) {
+  remove: List<Step<Int, Int>> = [:remove_source("reseller")]
+
+  // Only the first round has to find a name for a new group.
+  quick_stage("copying a source with one key, and removing the copy", _ => {
+    map.copy_source("scale", "reseller", 2_000).size == 1 and map.apply(remove).size == 1
+  })
+
+  start = Clock.monotonic()
+  stage("copying a source with every key", () => {
+    map.copy_source("acme", "reseller", 2_000).size == key_count
+  })
+
+  if Clock.monotonic() - start > update_time_limit {
+    fail TooSlow { stage: "copying a source with every key", rounds_done: 0 }
+  }
+
+  stage("removing that copy", () => map.apply(remove).size == key_count)
 }
 
 // A million claims from 1,000 sources in groups of two, which all cover the same keys.
