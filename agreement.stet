@@ -100,13 +100,38 @@ pub fn Agreement.copy_source(
   name: Str,
   weight: Weight,
 ) -> List<Change<K, V>> fails SourceError {
+  claim if not (old @sources).has(original) {
+    fails :unknown(original)
+  } else if (old @sources).has(name) {
+    fails :duplicate(name)
+  } else {
+    succeeds
+  }
+
+  claim if succeeds {
+    sources_are_copied(old self, self, original, name, weight)
+      and claims_are_copied(old self, self, original, name)
+      and are_the_changes(result, old self, self)
+  } else {
+    identical(self, old self)
+  }
+
+  // Only the original's keys are taken up.
+  claim if succeeds {
+    last Agreement<K, V>.plan returned made
+      and votes.tally.calls.size <= made.claims.size
+      and every key, _ in made.claims { (old self).claim_by(original, key) is not none }
+  }
+
   claims = @claims_by(original) else fail :unknown(original)
   if @sources.has(name) { fail :duplicate(name) }
   group = @sources[original].group else new_group(original, @sources)
+  entries = claims.into_list()
+  prove every key: K { value_in(entries, key) == @claim_by(original, key) }
   steps: List<Step<K, V>> = [
     :set_group(original, group),
     :add_source(name, weight, group),
-    :edition(name, claims.into_list()),
+    :edition(name, entries),
   ]
 
   @apply(steps) catch _ {
@@ -117,8 +142,18 @@ pub fn Agreement.copy_source(
 // Names a group for a source and its copies. No source may be in it already, or that one would stop
 // counting for itself.
 fn new_group(original: Str, sources: Map<Text, Source>) -> Text {
+  claim every _, source in sources { source.group != result }
+
   var group = "{original} and copies"
-  while sources.any((_, source) => source.group == group) { group.add("+") }
+  for _, source in sources {
+    invariant every name, done in sources {
+      _rest.has(name) or not (done.group is some(taken) and taken.starts_with(group))
+    }
+
+    // The name only grows, so a group that's been passed can't come to match it.
+    if source.group is some(taken) and taken.starts_with(group) { group = "{taken}+" }
+  }
+
   group
 }
 

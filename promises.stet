@@ -27,6 +27,40 @@ spec fn only_claim_changed<K: Key + Copy + Owned, V: Key + Copy + Owned>(
   }
 }
 
+// The copy has its own weight, and shares a group with its original. That's the original's group,
+// or if it had none, one that no source was in. Nothing else about any source has changed.
+spec fn sources_are_copied<K: Key + Copy + Owned, V: Key + Copy + Owned>(
+  before: Agreement<K, V>,
+  after: Agreement<K, V>,
+  original: Str,
+  name: Str,
+  weight: Weight,
+) -> Bool {
+  was = before.source(original) else return false
+  group = after.source(original)?.group else return false
+  after.source(original) == Source { weight: was.weight, group }
+    and after.source(name) == Source { weight, group }
+    and (was.group == group
+      or (was.group is none and every _, source in before.sources { source.group != group }))
+    and every other: Text {
+      other == original or other == name or after.source(other) == before.source(other)
+    }
+}
+
+// The copy has exactly the claims that its original had, and every other source has those it had.
+spec fn claims_are_copied<K: Key + Copy + Owned, V: Key + Copy + Owned>(
+  before: Agreement<K, V>,
+  after: Agreement<K, V>,
+  original: Str,
+  name: Str,
+) -> Bool {
+  after.rule == before.rule and every key: K {
+    after.claim_by(name, key) == before.claim_by(original, key) and every other: Text {
+      other == name or after.claim_by(other, key) == before.claim_by(other, key)
+    }
+  }
+}
+
 // Each key whose answer changed is there once, with both its answers, and no other key is there.
 spec fn are_the_changes<K: Key + Copy + Owned, V: Key + Copy + Owned>(
   changes: [Change<K, V>],

@@ -41,6 +41,7 @@ fn call_each<K: Key + Copy + Owned, V: Key + Copy + Owned>(edit sample: Sample<K
   _ = (map.answer(key), map.support(key), map.claims_about(key))
   _ = (map.source(source), map.claim_by(source, key), map.sources().size, map.claims_by(source))
   _ = (map.settled().size, map.disputed().size, map.short_of_evidence().size)
+  _ = map.copy_source(source, "reseller", 1)
   map.withdraw(source, key)
   _ = preview_agrees(edit map, steps)
 }

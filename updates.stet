@@ -13,9 +13,11 @@ pub fn Agreement.apply(edit self, steps: [Step<K, V>]) -> List<Change<K, V>> fai
   claim if succeeds { is_updated(old self, self, steps) }
   claim if succeeds { are_the_changes(result, old self, self) }
 
-  // Nothing is counted but what the plan counts.
+  // Nothing is counted but what the plan counts, and that's only keys that the steps concern.
   claim if succeeds {
-    last Agreement<K, V>.plan returned made and votes.tally.calls.size <= made.claims.size
+    last Agreement<K, V>.plan returned made
+      and votes.tally.calls.size <= made.claims.size
+      and every key, _ in made.claims { concern(steps, old self, key) }
   }
 
   plan = @plan(steps)

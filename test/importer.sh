@@ -27,6 +27,7 @@ fn main() {
   update: List<Step<Part, List<Text>>> = [:edition("Acme", [(bolt, ["red", "blue"])])]
   Console.print("{colors.preview(update).size} foreseen")
   Console.print("{colors.apply(update).size} changed")
+  Console.print("{colors.copy_source("Acme", "Dunn", 4).size} changed by a copy")
   Console.print("{colors.claims_by("Acme")?.size else 0} listed")
 }
 END
