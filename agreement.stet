@@ -3,7 +3,7 @@
 
 pub module
 
-part promises, steps, updates, update_promises, proofs/updates
+part promises, steps, updates, update_promises, proofs/copies, proofs/updates
 
 must not panic
 
@@ -116,6 +116,9 @@ pub fn Agreement.copy_source(
     identical(self, old self)
   }
 
+  // Nothing is ever settled or disputed just by saying it twice, whether or not there was a group.
+  claim if succeeds and weight <= (old @sources)[original].weight { result.is_empty() }
+
   // Only the original's keys are taken up.
   claim if succeeds {
     last Agreement<K, V>.plan returned made
@@ -126,6 +129,7 @@ pub fn Agreement.copy_source(
   claims = @claims_by(original) else fail :unknown(original)
   if @sources.has(name) { fail :duplicate(name) }
   group = @sources[original].group else new_group(original, @sources)
+  spec joined = group
   entries = claims.into_list()
   prove every key: K { value_in(entries, key) == @claim_by(original, key) }
   steps: List<Step<K, V>> = [
@@ -134,9 +138,20 @@ pub fn Agreement.copy_source(
     :edition(name, entries),
   ]
 
-  @apply(steps) catch _ {
+  changes = @apply(steps) catch _ {
     panic("the names were checked, and a Map gives no key two values")
   }
+
+  proof {
+    steps_make_a_copy(old self, self, steps, original, name, weight, joined)
+    if weight <= (old @sources)[original].weight {
+      prove every key: K { @answer(key) == (old self).answer(key) } by {
+        light_copy_is_ignored(old self, self, original, name, weight, key)
+      }
+    }
+  }
+
+  changes
 }
 
 // Names a group for a source and its copies. No source may be in it already, or that one would stop

@@ -59,3 +59,43 @@ pub proof fn support_needs_weight<V: Key + Copy + Owned>(votes: [Vote<V>], value
     support_needs_weight(earlier, value)
   }
 }
+
+// A vote counts the same in a group that has no other vote as it does with no group.
+pub proof fn lone_group_is_ignored<V: Key + Copy + Owned>(
+  a: [Vote<V>],
+  b: [Vote<V>],
+  at: Int,
+  group: Text,
+  value: V,
+) {
+  require a.size == b.size and every i, vote in a {
+    vote.group != group
+      and if i == at { vote.group is none and b[i] == Vote { ..vote, group } } else { b[i] == vote }
+  }
+
+  claim support(a, value) == support(b, value)
+
+  if a.size > 0 {
+    last = a.size - 1
+    lone_group_is_ignored(a[..last], b[..last], at, group, value)
+    one_more_vote(a[..last], a[last], value)
+    one_more_vote(b[..last], b[last], value)
+    prove a[..last] + [a[last]] == a
+    prove b[..last] + [b[last]] == b
+    prove added_by(a[last], a[..last], value) == added_by(b[last], b[..last], value)
+  }
+}
+
+// A vote adds nothing if its group already has one for the same value, with as much weight.
+pub proof fn echo_is_ignored<V: Key + Copy + Owned>(
+  votes: [Vote<V>],
+  at: Int,
+  echo: Vote<V>,
+  value: V,
+) {
+  require 0 <= at < votes.size and echo.group is not none and echo.group == votes[at].group
+  require echo.value == votes[at].value and echo.weight <= votes[at].weight
+  claim support(votes + [echo], value) == support(votes, value)
+
+  one_more_vote(votes, echo, value)
+}
