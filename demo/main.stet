@@ -59,4 +59,10 @@ fn main() {
   if parts.claims_by("Corey") is some(claims) {
     Console.print("Corey now lists {claims.keys().sorted().join(" and ")}.")
   }
+
+  parts.submit("Bolton", "clip", 7)
+  print_changes(
+    "Dunn resells Bolton's parts, and checks them:",
+    parts.copy_source("Bolton", "Dunn", 4),
+  )
 }

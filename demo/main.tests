@@ -30,6 +30,8 @@ test "the bolt's weight follows the evidence" {
       bolt: 40 g
       pin: 5 g
     Corey now lists nut and pin.
+    Dunn resells Bolton's parts, and checks them:
+      clip: short of evidence -> 7 g
 
     """
 }
