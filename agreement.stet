@@ -131,6 +131,8 @@ pub fn Agreement.copy_source(
   group = @sources[original].group else new_group(original, @sources)
   spec joined = group
   entries = claims.into_list()
+
+  // As an edition, these say just what the original does.
   prove every key: K { value_in(entries, key) == @claim_by(original, key) }
   steps: List<Step<K, V>> = [
     :set_group(original, group),

@@ -106,7 +106,6 @@ proof fn one_more_claim<V: Key + Copy + Owned>(
   }
 
   permutation_map(grown, after.entry_list(), entry => vote_by(sources.get(entry.key), entry.value))
-  map_join(before.entry_list(), [added], entry => vote_by(sources.get(entry.key), entry.value))
 }
 
 // Among a Map's first `count` entries, each is there once.

@@ -80,9 +80,6 @@ pub proof fn lone_group_is_ignored<V: Key + Copy + Owned>(
     lone_group_is_ignored(a[..last], b[..last], at, group, value)
     one_more_vote(a[..last], a[last], value)
     one_more_vote(b[..last], b[last], value)
-    prove a[..last] + [a[last]] == a
-    prove b[..last] + [b[last]] == b
-    prove added_by(a[last], a[..last], value) == added_by(b[last], b[..last], value)
   }
 }
 
@@ -96,6 +93,4 @@ pub proof fn echo_is_ignored<V: Key + Copy + Owned>(
   require 0 <= at < votes.size and echo.group is not none and echo.group == votes[at].group
   require echo.value == votes[at].value and echo.weight <= votes[at].weight
   claim support(votes + [echo], value) == support(votes, value)
-
-  one_more_vote(votes, echo, value)
 }
