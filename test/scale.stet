@@ -1,7 +1,7 @@
 // Runs the package at a real size: a million keys with three claims each, one key that thousands of
 // sources make a claim about, and updates and copies of a million claims.
 
-import agreement { Agreement, Rule, SourceError, Step, UpdateError }
+import agreement { Agreement, Change, Rule, SourceError, Step, UpdateError }
 
 const key_count = 1_000_000
 const crowd_size = 3_000
@@ -15,6 +15,10 @@ const time_limit = 10s
 // minute or more.
 const update_time_limit = 15s
 
+// A million claims are copied in well under a second. If each copy looked at the other sources, it
+// would take 20 s or more.
+const copy_time_limit = 8s
+
 data WrongResult { stage: Text }
 data TooSlow { stage: Text, rounds_done: Int }
 
@@ -22,6 +26,16 @@ fn stage(name: Str, run: fn() -> Bool fails SourceError | UpdateError<Int>) {
   start = Clock.monotonic()
   if not run() { fail WrongResult { stage: name } }
   Console.print("{name}: {Clock.monotonic() - start}")
+}
+
+fn limited_stage(
+  name: Str,
+  limit: Duration,
+  run: fn() -> Bool fails SourceError | UpdateError<Int>,
+) {
+  start = Clock.monotonic()
+  stage(name, run)
+  if Clock.monotonic() - start > limit { fail TooSlow { stage: name, rounds_done: 0 } }
 }
 
 fn quick_stage(name: Str, round: fn(Int) -> Bool fails SourceError | UpdateError<Int>) {
@@ -42,15 +56,10 @@ fn large_update(
   change_count: Int,
 ) {
   for call in ["previewing", "applying"] {
-    start = Clock.monotonic()
-    stage("{call} {name}", () => {
+    limited_stage("{call} {name}", update_time_limit, () => {
       changes = if call == "applying" { map.apply(steps) } else { map.preview(steps) }
       changes.size == change_count
     })
-
-    if Clock.monotonic() - start > update_time_limit {
-      fail TooSlow { stage: name, rounds_done: 0 }
-    }
   }
 }
 
@@ -156,14 +165,9 @@ fn copies(edit map: Agreement<Int, Int>) {
     map.copy_source("scale", "reseller", 2_000).size == 1 and map.apply(remove).size == 1
   })
 
-  start = Clock.monotonic()
-  stage("copying a source with every key", () => {
+  limited_stage("copying a source with every key", update_time_limit, () => {
     map.copy_source("acme", "reseller", 2_000).size == key_count
   })
-
-  if Clock.monotonic() - start > update_time_limit {
-    fail TooSlow { stage: "copying a source with every key", rounds_done: 0 }
-  }
 
   stage("removing that copy", () => map.apply(remove).size == key_count)
 }
@@ -202,8 +206,33 @@ fn many_sources() {
   })
 }
 
+fn many_resellers() {
+  var map = Agreement<Int, Int>.new(Rule { support: 3, lead: 2 })
+  map.add_source("Acme", 3, group: "feed")
+  map.add_source("Corey", 2)
+  for key in 0..1_000 { map.submit("Acme", key, 40) }
+  map.submit("Corey", 0, 42)
+
+  limited_stage("1,000 copies of one catalog", copy_time_limit, () => {
+    for n in 0..1_000 {
+      if not map.copy_source("Acme", "reseller {n}", 2 + n % 2).is_empty() { return false }
+    }
+
+    map.answer(0) == :disputed
+      and map.claims_about(0).size == 1_002
+      and map.settled().size == 999
+      and map.settled().all((key, value) => value == 40 and map.support(key)[40] == 3)
+  })
+
+  limited_stage("one more, that's heavier", copy_time_limit, () => {
+    map.copy_source("Acme", "Dunn", 4)
+      == [Change { key: 0, before: :disputed, after: :settled(40) }]
+  })
+}
+
 fn main() {
   many_keys()
   many_sources()
   many_catalogs()
+  many_resellers()
 }
