@@ -119,6 +119,9 @@ pub fn Agreement.copy_source(
   // Nothing is ever settled or disputed just by saying it twice, whether or not there was a group.
   claim if succeeds and weight <= (old @sources)[original].weight { result.is_empty() }
 
+  // So there's nothing to recount, however many other sources have those keys.
+  claim if succeeds and weight <= (old @sources)[original].weight { votes.tally.calls.size == 0 }
+
   // Only the original's keys are taken up.
   claim if succeeds {
     last Agreement<K, V>.plan returned made
