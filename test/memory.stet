@@ -5,40 +5,73 @@ import agreement { Agreement, Rule }
 import exec
 import unix { Process }
 
-const key_count = 1_000_000
+// The original has a weight of 1. So a copy at 2 is heavier, and one at 3 settles every key.
+data Case { key_count: Int, weight: Int, group: Text?, other_sources: Int }
+
+// A returned change takes 40 bytes, and its list may have as much room to spare.
+const bytes_per_change = 80
 
 data WrongResult {}
-data TooLarge { copied: Int, submitted: Int }
+data TooLarge { copied: Int, allowed: Int }
 
-fn peak(is_copy: Bool) -> Int {
-  var map = Agreement<Int, Int>.new(Rule { support: 3, lead: 2 })
-  map.add_source("Acme", 2, group: "feed")
-  for key in 0..key_count { map.submit("Acme", key, 40) }
-
-  if is_copy {
-    if not map.copy_source("Acme", "Dunn", 2).is_empty() { fail WrongResult {} }
-  } else {
-    map.add_source("Dunn", 2, group: "feed")
-    for key in 0..key_count { map.submit("Dunn", key, 40) }
+fn all_cases() -> List<Case> {
+  var cases: List<Case> = [
+    Case { key_count: 1_000_000, weight: 1, group: "feed", other_sources: 0 },
+  ]
+  groups: List<Text?> = ["feed", none]
+  for weight in 0..=3 {
+    for group in groups {
+      for other_sources in [0, 2] {
+        cases.push(Case { key_count: 120_000, weight, group, other_sources })
+      }
+    }
   }
 
-  if map.short_of_evidence().size != key_count { fail WrongResult {} }
+  cases
+}
+
+fn Case.change_count(self) -> Int {
+  if @weight >= 3 { @key_count } else { 0 }
+}
+
+fn Case.add_catalog(self, edit map: Agreement<Int, Int>, name: Str, weight: Int, group: Str?) {
+  map.add_source(name, weight, group)
+  for key in 0..@key_count { map.submit(name, key, 40) }
+}
+
+fn Case.peak(self, is_copy: Bool) -> Int {
+  var map = Agreement<Int, Int>.new(Rule { support: 3, lead: 2 })
+  for n in 0..@other_sources { @add_catalog(edit map, "other {n}", 0, none) }
+
+  if is_copy {
+    @add_catalog(edit map, "Acme", 1, @group)
+    if map.copy_source("Acme", "Dunn", @weight).size != @change_count() { fail WrongResult {} }
+  } else {
+    @add_catalog(edit map, "Acme", 1, "feed")
+    @add_catalog(edit map, "Dunn", @weight, "feed")
+  }
+
+  if map.short_of_evidence().size != @key_count - @change_count() { fail WrongResult {} }
   :ok(_, _, bytes) = Process.resource_usage() else panic("this system reports no peak memory")
   bytes
 }
 
-fn peak_of_child(is_copy: Bool) -> Int {
-  printed = exec.output("/proc/self/exe {Int(is_copy)}", timeout: 2m)
+fn peak_of_child(position: Int, is_copy: Bool) -> Int {
+  printed = exec.output("/proc/self/exe {position} {Int(is_copy)}", timeout: 2m)
   printed.trim().to_int() else fail WrongResult {}
 }
 
 fn main() {
-  if Env.args() is [is_copy] {
-    Console.print("{peak(is_copy.to_int() == 1)}")
+  cases = all_cases()
+  if Env.args() is [position, is_copy] and position.to_int() is some(at) {
+    Console.print("{cases[at].peak(is_copy.to_int() == 1)}")
     return
   }
 
-  (copied, submitted) = (peak_of_child(true), peak_of_child(false))
-  Console.print("{copied >> 20} MB for a copy, and {submitted >> 20} MB for submissions")
-  if copied > submitted + submitted / 4 { fail TooLarge { copied, submitted } }
+  for position, case in cases {
+    (copied, submitted) = (peak_of_child(position, true), peak_of_child(position, false))
+    Console.print("{case}: {copied >> 20} MB for a copy, and {submitted >> 20} MB for submissions")
+    allowed = submitted + submitted / 4 + case.change_count() * bytes_per_change
+    if copied > allowed { fail TooLarge { copied, allowed } }
+  }
 }
