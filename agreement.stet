@@ -122,41 +122,50 @@ pub fn Agreement.copy_source(
   // So there's nothing to recount, however many other sources have those keys.
   claim if succeeds and weight <= (old @sources)[original].weight { votes.tally.calls.size == 0 }
 
-  // Only the original's keys are taken up.
-  claim if succeeds {
-    last Agreement<K, V>.plan returned made
-      and votes.tally.calls.size <= made.claims.size
-      and every key, _ in made.claims { (old self).claim_by(original, key) is not none }
-  }
+  // Only the original's keys are recounted.
+  claim before votes_for<V>(claims, _) { claims.has(original) }
+  claim votes.tally.calls.size <= (old self).key_count(original)
 
-  claims = @claims_by(original) else fail :unknown(original)
+  current = @sources.get(original) else fail :unknown(original)
   if @sources.has(name) { fail :duplicate(name) }
-  group = @sources[original].group else new_group(original, @sources)
-  spec joined = group
-  entries = claims.into_list()
+  if current.group is none { @give_group(original) }
+  group = @sources[original].group
 
-  // As an edition, these say just what the original does.
-  prove every key: K { value_in(entries, key) == @claim_by(original, key) }
-  steps: List<Step<K, V>> = [
-    :set_group(original, group),
-    :add_source(name, weight, group),
-    :edition(name, entries),
-  ]
+  // Up to the original's weight, a copy changes no answer. Any more is a change of weight.
+  @add_source(name, min(weight, current.weight), group)
+  @copy_claims(original, name)
+  if weight <= current.weight { return [] }
+  @replace_source(name, Source { weight, group })
+}
 
-  changes = @apply(steps) catch _ {
-    panic("the names were checked, and a Map gives no key two values")
+// Puts a source in a new group. Alone there, it counts just as it did, so nothing is recounted.
+fn Agreement.give_group(edit self, name: Str) {
+  proved require @source(name) is some(source) and source.group is none
+
+  @sources[name].group = new_group(name, @sources)
+}
+
+// Gives a source its original's claims. Their group already counts for as much on each of those
+// values, so nothing is recounted.
+fn Agreement.copy_claims(edit self, original: Str, name: Str) {
+  proved require @source(original) is some(was)
+    and @source(name) is some(added)
+    and was.group is not none
+    and added.group == was.group
+    and added.weight <= was.weight
+  proved require name != original and every key: K { @claim_by(name, key) is none }
+
+  // A plain copy of the original's Set would be as large as that has ever been.
+  keys = @keys_by_source[original]
+  var copied = Set<K>()
+  copied.reserve(keys.size)
+  for key in keys {
+    edit claims = @claims[key]
+    claims.set(name, claims[original])
+    copied.add(key)
   }
 
-  proof {
-    steps_make_a_copy(old self, self, steps, original, name, weight, joined)
-    if weight <= (old @sources)[original].weight {
-      prove every key: K { @answer(key) == (old self).answer(key) } by {
-        light_copy_is_ignored(old self, self, original, name, weight, key)
-      }
-    }
-  }
-
-  changes
+  @keys_by_source[name] = copied
 }
 
 // Names a group for a source and its copies. No source may be in it already, or that one would stop

@@ -1,34 +1,6 @@
-// Why copy_source's steps make a copy, and why one that's no heavier than its original changes no
-// answer.
+// Why a copy that's no heavier than its original changes no answer.
 
 part of agreement
-
-proof fn steps_make_a_copy<K: Key + Copy + Owned, V: Key + Copy + Owned>(
-  before: Agreement<K, V>,
-  after: Agreement<K, V>,
-  steps: [Step<K, V>],
-  original: Text,
-  name: Text,
-  weight: Weight,
-  group: Text,
-) {
-  require before.source(name) is none
-  require before.source(original) is some(was)
-    and (was.group == group
-      or (was.group is none and every _, source in before.sources { source.group != group }))
-  require steps.size == 3
-    and steps[0] == :set_group(original, group)
-    and steps[1] == :add_source(name, weight, group)
-    and steps[2] is :edition(source, entries)
-    and source == name
-    and every key: K { value_in(entries, key) == before.claim_by(original, key) }
-  require is_updated(before, after, steps)
-  claim sources_are_copied(before, after, original, name, weight)
-  claim claims_are_copied(before, after, original, name)
-  claim every key: K {
-    if concern(steps, before, key) { before.claim_by(original, key) is not none }
-  }
-}
 
 proof fn light_copy_is_ignored<K: Key + Copy + Owned, V: Key + Copy + Owned>(
   before: Agreement<K, V>,
