@@ -230,9 +230,31 @@ fn many_resellers() {
   })
 }
 
+fn many_originals() {
+  count = 100_000
+  var map = Agreement<Int, Int>.new(Rule { support: 3, lead: 2 })
+  for n in 0..count {
+    map.add_source("source {n}", 2)
+    map.submit("source {n}", n, 40)
+  }
+
+  limited_stage("copying 100,000 sources that have no group", copy_time_limit, () => {
+    for n in 0..count {
+      if not map.copy_source("source {n}", "reseller {n}", 2).is_empty() { return false }
+    }
+
+    groups = map.sources().values().group_by(source => source.group)
+    map.short_of_evidence().size == count
+      and map.short_of_evidence().all(key => map.support(key)[40] == 2)
+      and groups.size == count
+      and groups.all((group, members) => group is not none and members.size == 2)
+  })
+}
+
 fn main() {
   many_keys()
   many_sources()
   many_catalogs()
   many_resellers()
+  many_originals()
 }

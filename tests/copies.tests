@@ -106,6 +106,39 @@ test "the group that's made for a copy takes in no other source" {
   for name in ["Corey", "Dunn"] { expect grams.source(name)?.group == "Corey and copies++" }
 }
 
+// Acme is in the group that a copy of Corey would make, and they agree on the nut.
+fn name_taken() -> Agreement<Text, Int> {
+  var grams = Agreement<Text, Int>.new(Rule { support: 3, lead: 2 })
+  grams.add_source("Acme", 3, group: "Corey and copies")
+  grams.add_source("Corey", 2)
+  for source in ["Acme", "Corey"] { grams.submit(source, "nut", 10) }
+  grams
+}
+
+test "a copy's group gets a longer name while a source is in one with the plain name" {
+  var grams = name_taken()
+  _ = grams.copy_source("Corey", "Dunn", 2)
+  group = grams.sources()["Corey"].group else ""
+  expect group.starts_with("Corey and copies") and group != "Corey and copies"
+  expect grams.source("Dunn")?.group == group and grams.support("nut")[10] == 5
+}
+
+test "a copy's group gets the plain name once the source that had it has moved" {
+  var grams = name_taken()
+  _ = grams.set_group("Acme", each(some("Corey and copies 2"), none))
+  _ = grams.copy_source("Corey", "Dunn", 2)
+  for name in ["Corey", "Dunn"] { expect grams.source(name)?.group == "Corey and copies" }
+  expect grams.support("nut")[10] == 5
+}
+
+test "a copy's group gets the plain name once the source that had it is removed" {
+  var grams = name_taken()
+  _ = grams.apply([:remove_source("Acme")])
+  _ = grams.copy_source("Corey", "Dunn", 2)
+  for name in ["Corey", "Dunn"] { expect grams.source(name)?.group == "Corey and copies" }
+  expect grams.support("nut")[10] == 2
+}
+
 test "the group that's made for a copy can be left, and outlasts the copy" {
   var grams = catalogs()
   _ = grams.copy_source("Corey", "Dunn", 2)
