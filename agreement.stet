@@ -116,6 +116,10 @@ pub fn Agreement.copy_source(
     identical(self, old self)
   }
 
+  claim if succeeds and (old @sources)[original].group is none {
+    @sources[name].group is some(group) and is_new_group(group, original, old @sources)
+  }
+
   // Nothing is ever settled or disputed just by saying it twice, whether or not there was a group.
   claim if succeeds and weight <= (old @sources)[original].weight { result.is_empty() }
 
@@ -171,7 +175,7 @@ fn Agreement.copy_claims(edit self, original: Str, name: Str) {
 // Names a group for a source and its copies. No source may be in it already, or that one would stop
 // counting for itself.
 fn new_group(original: Str, sources: Map<Text, Source>) -> Text {
-  claim every _, source in sources { source.group != result }
+  claim is_new_group(result, original, sources)
 
   var group = "{original} and copies"
   for _, source in sources {

@@ -47,6 +47,14 @@ spec fn sources_are_copied<K: Key + Copy + Owned, V: Key + Copy + Owned>(
     }
 }
 
+// No source is in the group. It's named for the original, with more added only if that's taken.
+spec fn is_new_group(group: Str, original: Str, sources: Map<Text, Source>) -> Bool {
+  plain = "{original} and copies"
+  group.starts_with(plain)
+    and (every _, source in sources { source.group != group })
+    and (group == plain or any _, source in sources { source.group == plain })
+}
+
 // The copy has exactly the claims that its original had, and every other source has those it had.
 spec fn claims_are_copied<K: Key + Copy + Owned, V: Key + Copy + Owned>(
   before: Agreement<K, V>,

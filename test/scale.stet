@@ -251,10 +251,42 @@ fn many_originals() {
   })
 }
 
+type Company = no_groups | one_group | own_groups | groups_named_like_copies
+
+// A copy mustn't slow down with the sources that don't have its keys, whatever their groups, nor
+// with the groups that earlier copies made. Each round leaves the map with one more of those.
+fn copies_in(company: Company) {
+  var map = Agreement<Int, Int>.new(Rule { support: 3, lead: 2 })
+  for n in 0..round_count {
+    group: Text? = match company {
+      :no_groups => none
+      :one_group => "Corey and copies"
+      :own_groups => "group {n}"
+      :groups_named_like_copies => "Corey and copies {round_count + n}"
+    }
+
+    map.add_source("idle {n}", 2, group)
+  }
+
+  map.add_source("Corey", 2)
+  quick_stage("copying a source that keeps leaving its group, among {company}", n => {
+    _ = map.set_group("Corey", none)
+    map.copy_source("Corey", "reseller {n}", n % 4).is_empty()
+  })
+
+  quick_stage("copying it under one name, while others take its groups, among {company}", n => {
+    _ = map.set_group("Corey", none)
+    _ = map.copy_source("Corey", "Dunn", n % 4)
+    group = map.sources()["Dunn"].group
+    map.apply([:remove_source("Dunn"), :add_source("lodger {n}", 1, group)]).is_empty()
+  })
+}
+
 fn main() {
   many_keys()
   many_sources()
   many_catalogs()
   many_resellers()
   many_originals()
+  for company in Company.all { copies_in(company) }
 }

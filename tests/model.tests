@@ -417,6 +417,14 @@ test "updates agree with the model on the largest weights and rules" {
 // Each copy follows an update, which lets the sources drift apart, and may free a name for it.
 data Round { update: List<UpdateStep>, original: Pick, name: Pick, weight: Pick }
 
+fn Model.has_group(self, group: Str) -> Bool {
+  for at, source in @sources {
+    if not @removed.has(at) and source.group == group { return true }
+  }
+
+  false
+}
+
 fn expect_copy<K: Key + Copy + Owned, V: Key + Copy + Owned>(
   edit map: Agreement<K, V>,
   edit model: Model<K, V>,
@@ -434,11 +442,12 @@ fn expect_copy<K: Key + Copy + Owned, V: Key + Copy + Owned>(
     earlier = model
     changes = map.copy_source(from, to, weight)
 
-    // An original with no group may be given any that no source was in.
+    // An original with no group is given one that no source was in, by the plain name if it can be.
     if model.sources[original].group is none {
-      group = map.sources()[from].group
-      expect group is not none
-      for at, source in model.sources { expect model.removed.has(at) or source.group != group }
+      plain = "{from} and copies"
+      group = map.sources()[from].group else ""
+      expect group.starts_with(plain) and not model.has_group(group)
+      expect group == plain or model.has_group(plain)
       model.sources[original].group = group
     }
 
@@ -502,4 +511,16 @@ test "copies agree with the model on the largest weights and rules" {
   most = Int.max_value()
   world = World { ..small_world(Part.all, Grams.all), weights: [0, 1, most - 1, most] }
   expect_copies(world, Rule { support: each(1, most), lead: each(1, most) }, many_rounds(300))
+}
+
+test "copies agree with the model where groups have the names that copies would be given" {
+  groups: List<Text?> = [
+    "source 2 and copies",
+    "source 3 and copies",
+    "source 3 and copies 2",
+    none,
+    none,
+  ]
+  world = World { ..small_world(Part.all, Grams.all), groups }
+  expect_copies(world, Rule { support: 4, lead: 2 }, many_rounds(1_000))
 }
