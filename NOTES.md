@@ -1,7 +1,7 @@
 # Notes
 
 ## Open questions about the spec
-**What should copying a source that has no group do?** The ticket says that a copy joins its original's group, and none of its cases copies a source without one. If both stayed independent, they'd add up, against rule 2: a source of weight 2 and its copy would meet a required support of 3 on one catalog's word. So for now the call puts the two in a new group, under a name that no source's group has. That changes the original's group, which the ticket doesn't ask for. The other way to keep rule 2 is to refuse the copy until the user has grouped the original, which takes a new error and a second call.
+None.
 
 ## Rules that must always hold
 1. A value is settled exactly when it has the required support and the required lead over every other value. A tie never settles.

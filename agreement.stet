@@ -3,7 +3,7 @@
 
 pub module
 
-part promises, steps, updates, update_promises, proofs/copies, proofs/updates
+part groups, promises, steps, updates, update_promises, proofs/copies, proofs/updates
 
 must not panic
 
@@ -39,6 +39,9 @@ pub type Agreement<K: Key + Copy + Owned, V: Key + Copy + Owned> {
   pub readonly rule: Rule,
   sources: Map<Text, Source>,
 
+  // How many sources are in each group whose name a copy might want.
+  group_sizes: Map<Text, Int>,
+
   // The value that each source claims for each key. A key is removed with its last claim.
   claims: Map<K, Map<Text, V>>,
 
@@ -47,6 +50,7 @@ pub type Agreement<K: Key + Copy + Owned, V: Key + Copy + Owned> {
   lists: Lists<K, V>,
 }
   claim every name: Text { @sources.has(name) == @keys_by_source.has(name) }
+  claim are_counted(@group_sizes, @sources)
 
   // A source is indexed under exactly the keys that it has a claim about.
   claim every name: Text {
@@ -65,7 +69,14 @@ pub fn Agreement.new(rule: Rule) -> Agreement<K, V> {
   claim result.rule == rule and result.sources.is_empty() and result.claims.is_empty()
   claim every name: Text { result.source(name) is none }
 
-  Agreement { rule, sources: Map(), claims: Map(), keys_by_source: Map(), lists: Lists.new() }
+  Agreement {
+    rule,
+    sources: Map(),
+    group_sizes: Map(),
+    claims: Map(),
+    keys_by_source: Map(),
+    lists: Lists.new(),
+  }
 }
 
 // A source has to be added before it's used, so that a misspelled name can't become a second voice.
@@ -82,8 +93,8 @@ pub fn Agreement.add_source(edit self, name: Str, weight: Weight, group: Str? = 
 
   if @sources.has(name) { fail :duplicate(name) }
   spec earlier = @sources
-  @sources[name] = Source { weight, group }
   @keys_by_source[name] = Set()
+  set_source(edit @sources, edit @group_sizes, name, Source { weight, group })
   prove every _, claims in @claims {
     identical(current_votes(claims, @sources), current_votes(claims, earlier))
   } by {
@@ -132,7 +143,7 @@ pub fn Agreement.copy_source(
 
   current = @sources.get(original) else fail :unknown(original)
   if @sources.has(name) { fail :duplicate(name) }
-  if current.group is none { @give_group(original) }
+  if current.group is none { @give_group(original, @new_group(original, name)) }
   group = @sources[original].group
 
   // Up to the original's weight, a copy changes no answer. Any more is a change of weight.
@@ -143,10 +154,11 @@ pub fn Agreement.copy_source(
 }
 
 // Puts a source in a new group. Alone there, it counts just as it did, so nothing is recounted.
-fn Agreement.give_group(edit self, name: Str) {
+fn Agreement.give_group(edit self, name: Str, take group: Text) {
   proved require @source(name) is some(source) and source.group is none
+  proved require every _, source in @sources { source.group != group }
 
-  @sources[name].group = new_group(name, @sources)
+  set_source(edit @sources, edit @group_sizes, name, Source { ..@sources[name], group })
 }
 
 // Gives a source its original's claims. Their group already counts for as much on each of those
@@ -170,24 +182,6 @@ fn Agreement.copy_claims(edit self, original: Str, name: Str) {
   }
 
   @keys_by_source[name] = copied
-}
-
-// Names a group for a source and its copies. No source may be in it already, or that one would stop
-// counting for itself.
-fn new_group(original: Str, sources: Map<Text, Source>) -> Text {
-  claim is_new_group(result, original, sources)
-
-  var group = "{original} and copies"
-  for _, source in sources {
-    invariant every name, done in sources {
-      _rest.has(name) or not (done.group is some(taken) and taken.starts_with(group))
-    }
-
-    // The name only grows, so a group that's been passed can't come to match it.
-    if source.group is some(taken) and taken.starts_with(group) { group = "{taken}+" }
-  }
-
-  group
 }
 
 // Changes a source's weight, and returns the keys whose answer changed, in no particular order.
@@ -243,8 +237,9 @@ fn Agreement.replace_source(edit self, name: Str, take source: Source) -> List<C
   claim before votes_for<V>(claims, _) { claims.has(name) }
   claim votes.tally.calls.size <= (old self).key_count(name)
 
+  keys = @keys_by_source[name]
   spec earlier = @sources
-  @sources[name] = source
+  set_source(edit @sources, edit @group_sizes, name, source)
   prove every _, claims in @claims {
     if not claims.has(name) {
       identical(current_votes(claims, @sources), current_votes(claims, earlier))
@@ -254,7 +249,6 @@ fn Agreement.replace_source(edit self, name: Str, take source: Source) -> List<C
   }
 
   var changes = List<Change<K, V>>()
-  keys = @keys_by_source[name]
   for key in keys {
     invariant every other: K {
       if _rest.has(other) {

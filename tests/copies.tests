@@ -99,11 +99,13 @@ test "a heavier copy of a source with no group counts in its place" {
 
 test "the group that's made for a copy takes in no other source" {
   var grams = catalogs()
-  _ = grams.set_group("Acme", "Corey and copies+")
+  _ = grams.set_group("Acme", "Corey and copies (Dunn, 2)")
   _ = grams.set_group("Bolton", "Corey and copies")
   expect grams.copy_source("Corey", "Dunn", 2).is_empty()
   expect grams.support("nut")[10] == 7
-  for name in ["Corey", "Dunn"] { expect grams.source(name)?.group == "Corey and copies++" }
+  for name in ["Corey", "Dunn"] {
+    expect grams.source(name)?.group == "Corey and copies (Dunn, 2) (Dunn, 2)"
+  }
 }
 
 // Acme is in the group that a copy of Corey would make, and they agree on the nut.
