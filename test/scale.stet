@@ -251,6 +251,47 @@ fn many_originals() {
   })
 }
 
+// Returns how long 1,000 previews take for the one source that's left on 1,000 keys.
+fn previews_after(crowd: Int, leaves_by_edition: Bool) -> Duration {
+  var map = Agreement<Int, Int>.new(Rule { support: 3, lead: 2 })
+  entries = List.filled_by(1_000, key => (key, 40))
+  var arrivals = List<Step<Int, Int>>(), departures = List<Step<Int, Int>>()
+  for n in 0..crowd {
+    name = "source {n}"
+    arrivals.push(:add_source(name, 3, none))
+    arrivals.push(:edition(name, entries))
+    if n > 0 {
+      departures.push(if leaves_by_edition { :edition(name, []) } else { :remove_source(name) })
+    }
+  }
+
+  _ = (map.apply(arrivals), map.apply(departures))
+  start = Clock.monotonic()
+  stage("1,000 previews on keys that {crowd - 1} sources have left", () => {
+    for _ in 0..1_000 {
+      changes = map.preview([:set_weight("source 0", 1)])
+      lost = changes.count(
+        change => change.before == :settled(40) and change.after == :short_of_evidence
+      )
+      if changes.size != 1_000 or lost != 1_000 { return false }
+    }
+
+    true
+  })
+
+  Clock.monotonic() - start
+}
+
+// A preview that paid for the crowd would take 80 times as long. The margin is for a busy machine.
+fn once_crowded_keys() {
+  limit = previews_after(1, false) * 10 + 1s
+  for leaves_by_edition in [false, true] {
+    if previews_after(5_000, leaves_by_edition) > limit {
+      fail TooSlow { stage: "previews on keys that were once crowded", rounds_done: 0 }
+    }
+  }
+}
+
 type Company = no_groups | one_group | own_groups | groups_named_like_copies
 
 // A copy mustn't slow down with the sources that don't have its keys, whatever their groups, nor
@@ -289,4 +330,5 @@ fn main() {
   many_resellers()
   many_originals()
   for company in Company.all { copies_in(company) }
+  once_crowded_keys()
 }
