@@ -314,7 +314,22 @@ pub fn Agreement.withdraw(edit self, source: Str, key: K) fails SourceError {
     @claims.swap_remove(key)
     @lists.set(key, none)
   } else {
+    free_spare_room(edit claims, claims.size + 1)
     @lists.set(key, answer_for(claims, @sources, @rule))
+  }
+}
+
+// A table that had fewer claims than this is too small to matter.
+const smallest_crowd = 8
+
+// A Map's table stays as large as it's ever been, and so does the copy that each update makes of
+// it. Shrinking it takes a pass over the claims, so that waits until they fall below a power of
+// two.
+fn free_spare_room<V: Key + Copy + Owned>(edit claims: Map<Text, V>, earlier_size: Size) {
+  claim identical(claims, old claims)
+
+  if earlier_size >= smallest_crowd and claims.size.bit_width() < earlier_size.bit_width() {
+    claims.shrink_to_fit()
   }
 }
 

@@ -346,6 +346,13 @@ fn store_claims<K: Key + Copy + Owned, V: Key + Copy + Owned>(
       )
     }
 
-    if claims.is_empty() { stored.swap_remove(key) } else { stored.set(key, claims) }
+    if claims.is_empty() {
+      stored.swap_remove(key)
+    } else {
+      edit kept = stored.get_or_insert(key, Map())
+      earlier_size = kept.size
+      kept = claims
+      free_spare_room(edit kept, earlier_size)
+    }
   }
 }
