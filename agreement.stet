@@ -137,8 +137,8 @@ pub fn Agreement.copy_source(
   // So there's nothing to recount, however many other sources have those keys.
   claim if succeeds and weight <= (old @sources)[original].weight { votes.tally.calls.size == 0 }
 
-  // Only the original's keys are recounted.
-  claim before votes_for<V>(claims, _) { claims.has(original) }
+  // Only the copy's keys are recounted, which are the original's.
+  claim before votes_for<V>(claims, _) { claims.has(name) }
   claim votes.tally.calls.size <= (old self).key_count(original)
 
   current = @sources.get(original) else fail :unknown(original)
@@ -157,8 +157,16 @@ pub fn Agreement.copy_source(
 fn Agreement.give_group(edit self, name: Str, take group: Text) {
   proved require @source(name) is some(source) and source.group is none
   proved require every _, source in @sources { source.group != group }
+  claim @source(name) == Source { weight: (old @sources)[name].weight, group: old group }
+  claim only_source_changed(old self, self, name) and identical(@lists, old @lists)
 
+  spec earlier = @sources
   set_source(edit @sources, edit @group_sizes, name, Source { ..@sources[name], group })
+  prove every key: K {
+    is_current(@lists.get(key), @claims.get(key), @sources, @rule)
+  } by {
+    lone_group_keeps_answer(@lists.get(key), @claims.get(key), earlier, @sources, @rule, name)
+  }
 }
 
 // Gives a source its original's claims. Their group already counts for as much on each of those
@@ -170,14 +178,39 @@ fn Agreement.copy_claims(edit self, original: Str, name: Str) {
     and added.group == was.group
     and added.weight <= was.weight
   proved require name != original and every key: K { @claim_by(name, key) is none }
+  claim claims_are_copied(old self, self, original, name)
+  claim identical(@sources, old @sources) and identical(@lists, old @lists)
+  claim @key_count(name) == (old self).key_count(original)
 
   // A plain copy of the original's Set would be as large as that has ever been.
   keys = @keys_by_source[original]
   var copied = Set<K>()
   copied.reserve(keys.size)
   for key in keys {
+    invariant copied.size + _rest.size() == keys.size
+    invariant every other: K {
+      copied.has(other) == (keys.has(other) and not _rest.has(other))
+    }
+
+    invariant every source: Text {
+      every other: K {
+        claim_in(@claims, source, other) == claim_in(
+          old @claims,
+          if source == name and copied.has(other) { original } else { source },
+          other,
+        )
+      }
+    }
+
+    invariant every other: K {
+      is_current(@lists.get(other), @claims.get(other), @sources, @rule)
+    }
+
+    prove claim_in(@claims, original, key) is not none and claim_in(@claims, name, key) is none
     edit claims = @claims[key]
+    spec earlier = claims
     claims.set(name, claims[original])
+    proof echo_keeps_answer(@lists.get(key), earlier, claims, @sources, @rule, original, name)
     copied.add(key)
   }
 
@@ -326,7 +359,7 @@ const smallest_crowd = 8
 // it. Shrinking it takes a pass over the claims, so that waits until they fall below a power of
 // two.
 fn free_spare_room<V: Key + Copy + Owned>(edit claims: Map<Text, V>, earlier_size: Size) {
-  claim identical(claims, old claims)
+  claim are_same_claims(claims, old claims)
 
   if earlier_size >= smallest_crowd and claims.size.bit_width() < earlier_size.bit_width() {
     claims.shrink_to_fit()

@@ -11,7 +11,10 @@ fn Agreement.new_group(self, original: Str, copy_name: Str) -> Text {
   claim is_new_group(result, original, @sources)
 
   var group = "{original}{copies_suffix}"
+  spec plain = group
+  prove appears_at(plain.bytes, copies_suffix.bytes, original.size)
   while @group_sizes.has(group) {
+    invariant group.starts_with(plain) and (group == plain or @group_sizes.has(plain))
     decreases @group_sizes.count((taken, _) => taken.size >= group.size)
 
     // Counting up from 2 would pass every group that this source's earlier copies are still in.
@@ -19,6 +22,8 @@ fn Agreement.new_group(self, original: Str, copy_name: Str) -> Text {
     group += " ({copy_name}, {@group_sizes.size})"
   }
 
+  prove appears_at(group.bytes, copies_suffix.bytes, original.size)
+  prove group.contains(copies_suffix)
   group
 }
 

@@ -89,6 +89,12 @@ spec fn are_the_changes<K: Key + Copy + Owned, V: Key + Copy + Owned>(
 // How many keys a source has a claim about.
 spec fn Agreement.key_count(self, source: Str) -> Int { @keys_by_source.get(source)?.size else 0 }
 
+// They have the same entries in the same order, though their tables may differ in size.
+spec fn are_same_claims<V: Key + Copy + Owned>(a: Map<Text, V>?, b: Map<Text, V>?) -> Bool {
+  left = a else return b is none
+  b is some(right) and identical(left.entry_list(), right.entry_list())
+}
+
 spec fn is_current<V: Key + Copy + Owned>(
   listed: Answer<V>?,
   claims: Map<Text, V>?,

@@ -331,12 +331,12 @@ fn store_claims<K: Key + Copy + Owned, V: Key + Copy + Owned>(
   take touched: Map<K, Map<Text, V>>,
 ) {
   claim every key: K {
-    identical(stored.get(key), claims_to_store(old touched, old stored, key))
+    are_same_claims(stored.get(key), claims_to_store(old touched, old stored, key))
   }
 
   for at, (key, claims) in take touched.into_list() {
     invariant every other: K {
-      identical(
+      are_same_claims(
         stored.get(other),
         if (old touched).position(other) is some(turn) and turn >= at {
           (old stored).get(other)

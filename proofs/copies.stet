@@ -2,55 +2,72 @@
 
 part of agreement
 
-proof fn light_copy_is_ignored<K: Key + Copy + Owned, V: Key + Copy + Owned>(
-  before: Agreement<K, V>,
-  after: Agreement<K, V>,
+// A source counts the same in a group of its own as it did in none.
+proof fn lone_group_keeps_answer<V: Key + Copy + Owned>(
+  listed: Answer<V>?,
+  made: Map<Text, V>?,
+  before: Map<Text, Source>,
+  after: Map<Text, Source>,
+  rule: Rule,
+  name: Str,
+) {
+  require is_current(listed, made, before, rule)
+  require before.get(name) is some(was)
+    and after.get(name) is some(now)
+    and was.group is none
+    and now.group is not none
+    and now.weight == was.weight
+    and every _, source in before { source.group != now.group }
+  require every other: Text { other == name or after.get(other) == before.get(other) }
+  claim is_current(listed, made, after, rule)
+
+  if made is some(claims) {
+    if claims.position(name) is some(at) {
+      earlier = current_votes(claims, before)
+      regrouped = current_votes(claims, after)
+      prove every value: V {
+        votes.support(earlier, value) == votes.support(regrouped, value)
+      } by {
+        each_vote_is_a_claim(claims, before)
+        each_vote_is_a_claim(claims, after)
+        votes.lone_group_is_ignored(earlier, regrouped, at, after[name].group else "", value)
+      }
+    } else {
+      other_sources_are_ignored(claims, before, after)
+    }
+  }
+}
+
+// A claim adds nothing if it repeats one by a source of the same group, with as much weight.
+proof fn echo_keeps_answer<V: Key + Copy + Owned>(
+  listed: Answer<V>?,
+  before: Map<Text, V>,
+  after: Map<Text, V>,
+  sources: Map<Text, Source>,
+  rule: Rule,
   original: Str,
   name: Str,
-  weight: Weight,
-  key: K,
 ) {
-  require before.source(name) is none
-  require before.source(original) is some(was) and weight <= was.weight
-  require sources_are_copied(before, after, original, name, weight)
-  require claims_are_copied(before, after, original, name)
-  claim after.answer(key) == before.answer(key)
+  require is_current(listed, before, sources, rule)
+  require sources.get(original) is some(was)
+    and sources.get(name) is some(added)
+    and was.group is not none
+    and added.group == was.group
+    and added.weight <= was.weight
+  require before.has(original) and not before.has(name) and after.get(name) == before.get(original)
+  require every other: Text { other == name or after.get(other) == before.get(other) }
+  claim is_current(listed, after, sources, rule)
 
-  if before.claim_by(original, key) is some(copied) {
-    claims = before.claims[key]
-    at = claims.position(original) else 0
-    group = after.sources[original].group else ""
-    earlier = current_votes(claims, before.sources)
-    regrouped = current_votes(claims, after.sources)
-    later = after.votes_about(key)
-    echo = Vote<V> { value: copied, weight, group }
+  at = before.position(original) else 0
+  earlier = current_votes(before, sources)
+  later = current_votes(after, sources)
+  echo = vote_by(sources.get(name), before[original])
 
-    // The original's vote may have gained a group.
-    prove every value: V {
-      votes.support(earlier, value) == votes.support(regrouped, value)
-    } by {
-      each_vote_is_a_claim(claims, before.sources)
-      each_vote_is_a_claim(claims, after.sources)
-      if before.sources[original].group is none {
-        votes.lone_group_is_ignored(earlier, regrouped, at, group, value)
-      } else {
-        other_sources_are_ignored(claims, before.sources, after.sources)
-      }
-    }
-
-    // The copy's vote has joined it, somewhere among the others.
-    prove after.claim_by(name, key) == copied
-    one_more_claim<V>(claims, after.claims[key], after.sources, name, copied)
-    prove every value: V {
-      votes.support(regrouped, value) == votes.support(later, value)
-    } by {
-      votes.echo_is_ignored(regrouped, at, echo, value)
-      votes.order_is_ignored(regrouped + [echo], later, value)
-    }
-
-    verdict.one_right_answer(earlier, later, before.rule, before.answer(key), after.answer(key))
-  } else {
-    history_is_ignored(before, after, key)
+  // The copy's vote has joined the others, somewhere among them.
+  one_more_claim<V>(before, after, sources, name, before[original])
+  prove every value: V { votes.support(earlier, value) == votes.support(later, value) } by {
+    votes.echo_is_ignored(earlier, at, echo, value)
+    votes.order_is_ignored(earlier + [echo], later, value)
   }
 }
 
