@@ -162,3 +162,39 @@ test "a refused copy gives its original no group" {
   expect grams.copy_source("Corey", "Acme", 2) fails :duplicate("Acme")
   expect grams == catalogs()
 }
+
+// The washer is short of evidence, on the word of Corey and its copy.
+fn resold_washer() -> Agreement<Text, Int> {
+  var grams = Agreement<Text, Int>.new(Rule { support: 3, lead: 2 })
+  grams.add_source("Corey", 2)
+  grams.submit("Corey", "washer", 3)
+  _ = grams.copy_source("Corey", "Dunn", 2)
+  grams
+}
+
+fn washer_settles() -> List<Change<Text, Int>> {
+  [Change { key: "washer", before: :short_of_evidence, after: :settled(3) }]
+}
+
+test "an original that's moved leaves its copy behind, and then they add up" {
+  var grams = resold_washer()
+  expect grams.set_group("Corey", "feed") == washer_settles()
+  expect grams.source("Dunn")?.group == "Corey and copies"
+}
+
+test "an original and its copy that are moved in one update never add up" {
+  var grams = resold_washer()
+  expect grams.apply([:set_group("Corey", "feed"), :set_group("Dunn", "feed")]).is_empty()
+  expect grams.support("washer")[3] == 2
+}
+
+test "an original that's added again adds up with its copy, unless it's given their group" {
+  var grams = resold_washer()
+  expect grams.apply([:remove_source("Corey")]).is_empty()
+  expect grams.preview([:add_source("Corey", 2, none), :submit("Corey", "washer", 3)])
+    == washer_settles()
+
+  group = grams.sources()["Dunn"].group
+  expect grams.apply([:add_source("Corey", 2, group), :submit("Corey", "washer", 3)]).is_empty()
+  expect grams.support("washer")[3] == 2
+}
