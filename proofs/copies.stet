@@ -28,12 +28,8 @@ proof fn lone_group_keeps_answer<V: Key + Copy + Owned>(
       prove every value: V {
         votes.support(earlier, value) == votes.support(regrouped, value)
       } by {
-        each_vote_is_a_claim(claims, before)
-        each_vote_is_a_claim(claims, after)
         votes.lone_group_is_ignored(earlier, regrouped, at, after[name].group else "", value)
       }
-    } else {
-      other_sources_are_ignored(claims, before, after)
     }
   }
 }
