@@ -16,7 +16,7 @@ None.
 10. An update visits only the keys that its steps name, and those of the sources that they reweigh, regroup, replace or remove. A key isn't recounted for every step that touches it.
 11. A new copy has exactly the claims that its original has, and is in one group with it, so that rule 2 covers them.
 12. Copying visits only the original's keys, and returns exactly those whose answer changed. A refused copy changes nothing.
-13. A copy's time and memory don't depend on sources that have none of its keys. If it's no heavier than its original, they don't depend on the other sources at all. At any weight, it needs about the memory that submitting its claims would, apart from the changes that it returns.
+13. Apart from the tables that have to grow now and then, a copy's time and memory don't depend on sources that have none of its keys. If it's no heavier than its original, they don't depend on the other sources at all. At any weight, it needs about the memory that submitting its claims would, apart from the changes that it returns.
 14. What a preview or an update costs depends on the claims that its keys have now, and not on those that they once had.
 
 ## Other rules
