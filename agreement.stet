@@ -155,7 +155,7 @@ pub fn Agreement.copy_source(
 
 // Puts a source in a new group. Alone there, it counts just as it did, so nothing is recounted.
 fn Agreement.give_group(edit self, name: Str, take group: Text) {
-  proved require @source(name) is some(source) and source.group is none
+  proved require @sources.get(name) is some(source) and source.group is none
   proved require every _, source in @sources { source.group != group }
   claim @source(name) == Source { weight: (old @sources)[name].weight, group: old group }
   claim only_source_changed(old self, self, name) and identical(@lists, old @lists)
@@ -172,12 +172,12 @@ fn Agreement.give_group(edit self, name: Str, take group: Text) {
 // Gives a source its original's claims. Their group already counts for as much on each of those
 // values, so nothing is recounted.
 fn Agreement.copy_claims(edit self, original: Str, name: Str) {
-  proved require @source(original) is some(was)
-    and @source(name) is some(added)
+  proved require @sources.get(original) is some(was)
+    and @sources.get(name) is some(added)
     and was.group is not none
     and added.group == was.group
     and added.weight <= was.weight
-  proved require name != original and every key: K { @claim_by(name, key) is none }
+  proved require name != original and every key: K { claim_in(@claims, name, key) is none }
   claim claims_are_copied(old self, self, original, name)
   claim identical(@sources, old @sources) and identical(@lists, old @lists)
   claim @key_count(name) == (old self).key_count(original)

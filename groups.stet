@@ -13,9 +13,14 @@ fn Agreement.new_group(self, original: Str, copy_name: Str) -> Text {
   var group = "{original}{copies_suffix}"
   spec plain = group
   prove appears_at(plain.bytes, copies_suffix.bytes, original.size)
-  while @group_sizes.has(group) {
+
+  // The name grows at each try, so no group can be in its way twice.
+  for tries in 0..@group_sizes.size {
     invariant group.starts_with(plain) and (group == plain or @group_sizes.has(plain))
-    decreases @group_sizes.count((taken, _) => taken.size >= group.size)
+    invariant @group_sizes.count((taken, _) => taken.size >= group.size)
+      <= @group_sizes.size - tries
+
+    if not @group_sizes.has(group) { break }
 
     // Counting up from 2 would pass every group that this source's earlier copies are still in.
     // Those had other names, or were made when there were fewer groups.
@@ -46,8 +51,7 @@ fn set_source(
   }
 
   if sources.get(name)?.group is some(left) and edit group_sizes.get(left) is some(size) {
-    size -= 1
-    if size == 0 { group_sizes.swap_remove(left) }
+    if size > 1 { size -= 1 } else { group_sizes.swap_remove(left) }
   }
 
   if take source is some(added) { sources.set(name, added) } else { sources.swap_remove(name) }
@@ -56,7 +60,7 @@ fn set_source(
 // Each group that has a source and the suffix is there with its number of sources, and no other is.
 spec fn are_counted(group_sizes: Map<Text, Int>, sources: Map<Text, Source>) -> Bool {
   every group: Text {
-    spec size = sources.values().count(source => source.group == group)
+    spec size = sources.entry_list().count(entry => entry.value.group == group)
     group_sizes.get(group)
       == if size > 0 and group.contains(copies_suffix) { some(size) } else { none }
   }
