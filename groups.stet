@@ -28,7 +28,6 @@ fn Agreement.new_group(self, original: Str, copy_name: Str) -> Text {
   }
 
   prove appears_at(group.bytes, copies_suffix.bytes, original.size)
-  prove group.contains(copies_suffix)
   group
 }
 
