@@ -1,35 +1,6 @@
-// Names the group for a source and its copies, without looking through the other sources.
+// Counts the sources in the groups that are named like a copy's.
 
 part of agreement
-
-// Every name that new_group tries has these words in it. So only groups that have them are counted,
-// and the others cost nothing.
-const copies_suffix = " and copies"
-
-// No source may be in the new group already, or that one would stop counting for itself.
-fn Agreement.new_group(self, original: Str, copy_name: Str) -> Text {
-  claim is_new_group(result, original, @sources)
-
-  var group = "{original}{copies_suffix}"
-  spec plain = group
-  prove appears_at(plain.bytes, copies_suffix.bytes, original.size)
-
-  // The name grows at each try, so no group can be in its way twice.
-  for tries in 0..@group_sizes.size {
-    invariant group.starts_with(plain) and (group == plain or @group_sizes.has(plain))
-    invariant @group_sizes.count((taken, _) => taken.size >= group.size)
-      <= @group_sizes.size - tries
-
-    if not @group_sizes.has(group) { break }
-
-    // Counting up from 2 would pass every group that this source's earlier copies are still in.
-    // Those had other names, or were made when there were fewer groups.
-    group += " ({copy_name}, {@group_sizes.size})"
-  }
-
-  prove appears_at(group.bytes, copies_suffix.bytes, original.size)
-  group
-}
 
 // Adds or replaces a source, or with none removes it. Every change to `sources` is made here.
 fn set_source(
