@@ -1,0 +1,88 @@
+// Works out a key's answer afresh, from its claims and their sources' weights and groups.
+
+part of agreement
+
+fn answer_for<V: Key + Copy + Owned>(
+  claims: Map<Text, V>,
+  sources: Map<Text, Source>,
+  rule: Rule,
+) -> Answer<V> {
+  proved require every name, _ in claims { sources.has(name) }
+  claim verdict.is_right(result, current_votes(claims, sources), rule)
+
+  verdict.decide(votes_for(claims, sources), rule)
+}
+
+fn votes_for<V: Key + Copy + Owned>(
+  claims: Map<Text, V>,
+  sources: Map<Text, Source>,
+) -> List<Vote<V>> {
+  proved require every name, _ in claims { sources.has(name) }
+  claim identical(result, current_votes(claims, sources))
+
+  claims.map((name, value) => Vote {
+    value,
+    weight: sources[name].weight,
+    group: sources[name].group,
+  })
+}
+
+// Its group's other members may count for more or less now, but only for a value that this source
+// claims too. So no other key's answer can change.
+fn Agreement.replace_source(edit self, name: Str, take source: Source) -> List<Change<K, V>> {
+  proved require @sources.has(name)
+  claim @source(name) == old source and only_source_changed(old self, self, name)
+  claim are_the_changes(result, old self, self)
+  claim before votes_for<V>(claims, _) { claims.has(name) }
+  claim votes.tally.calls.size <= (old self).key_count(name)
+
+  keys = @keys_by_source[name]
+  spec earlier = @sources
+  set_source(edit @sources, edit @group_sizes, name, source)
+  prove every _, claims in @claims {
+    if not claims.has(name) {
+      identical(current_votes(claims, @sources), current_votes(claims, earlier))
+    }
+  } by {
+    other_sources_are_ignored(claims, earlier, @sources)
+  }
+
+  var changes = List<Change<K, V>>()
+  for key in keys {
+    invariant every other: K {
+      if _rest.has(other) {
+        @lists.get(other) == (old @lists).get(other)
+      } else {
+        is_current(@lists.get(other), @claims.get(other), @sources, @rule)
+      }
+    }
+
+    invariant every other: K {
+      keys.has(other) or @lists.get(other) == (old @lists).get(other)
+    }
+
+    invariant every change in changes {
+      not _rest.has(change.key)
+        and change.before != change.after
+        and (old @lists).get(change.key) == change.before
+        and @lists.get(change.key) == change.after
+    }
+
+    invariant every other: K {
+      @lists.get(other) == (old @lists).get(other) or changes.any(change => change.key == other)
+    }
+
+    invariant every i in 0..changes.size {
+      every j in 0..i { changes[i].key != changes[j].key }
+    }
+
+    before = @lists.get(key) else panic("a key that has a claim is in a list")
+    after = answer_for(@claims[key], @sources, @rule)
+    if after != before {
+      @lists.set(key, after)
+      changes.push(Change { key, before, after })
+    }
+  }
+
+  changes
+}
