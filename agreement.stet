@@ -3,8 +3,8 @@
 
 pub module
 
-part copies, groups, recounts, steps, tables, updates
-part promises, update_promises, proofs/copies, proofs/updates
+part copies, recounts, steps, tables, updates
+part promises, update_promises, proofs/copies, proofs/tables, proofs/updates
 
 must not panic
 
@@ -40,8 +40,9 @@ pub type Agreement<K: Key + Copy + Owned, V: Key + Copy + Owned> {
   pub readonly rule: Rule,
   sources: Map<Text, Source>,
 
-  // How many sources are in each group whose name a copy might want.
-  group_sizes: Map<Text, Int>,
+  // How many sources are in each group that has " and copies" in its name, whoever named it. It
+  // lets a copy find a free name for a group without looking through the sources.
+  copy_group_sizes: Map<Text, Int>,
 
   // The value that each source claims for each key. A key is removed with its last claim.
   claims: Map<K, Map<Text, V>>,
@@ -51,7 +52,7 @@ pub type Agreement<K: Key + Copy + Owned, V: Key + Copy + Owned> {
   lists: Lists<K, V>,
 }
   claim every name: Text { @sources.has(name) == @keys_by_source.has(name) }
-  claim are_counted(@group_sizes, @sources)
+  claim are_counted(@copy_group_sizes, @sources)
 
   // A source is indexed under exactly the keys that it has a claim about.
   claim every name: Text {
@@ -73,7 +74,7 @@ pub fn Agreement.new(rule: Rule) -> Agreement<K, V> {
   Agreement {
     rule,
     sources: Map(),
-    group_sizes: Map(),
+    copy_group_sizes: Map(),
     claims: Map(),
     keys_by_source: Map(),
     lists: Lists.new(),
@@ -95,7 +96,7 @@ pub fn Agreement.add_source(edit self, name: Str, weight: Weight, group: Str? = 
   if @sources.has(name) { fail :duplicate(name) }
   spec earlier = @sources
   @keys_by_source[name] = Set()
-  set_source(edit @sources, edit @group_sizes, name, Source { weight, group })
+  store_source(edit @sources, edit @copy_group_sizes, name, Source { weight, group })
   prove every _, claims in @claims {
     identical(current_votes(claims, @sources), current_votes(claims, earlier))
   } by {
@@ -122,7 +123,7 @@ pub fn Agreement.set_weight(edit self, source: Str, weight: Weight) -> List<Chan
   claim votes.tally.calls.size <= (old self).key_count(source)
 
   current = @sources.get(source) else fail :unknown(source)
-  @replace_source(source, Source { ..current, weight })
+  @replace_and_recount(source, Source { ..current, weight })
 }
 
 // Moves a source to a group, or with none makes it independent. It returns what set_weight does.
@@ -144,7 +145,7 @@ pub fn Agreement.set_group(edit self, source: Str, group: Str?) -> List<Change<K
   claim votes.tally.calls.size <= (old self).key_count(source)
 
   current = @sources.get(source) else fail :unknown(source)
-  @replace_source(source, Source { ..current, group })
+  @replace_and_recount(source, Source { ..current, group })
 }
 
 // Records a source's claim about a key, in place of any that it made before.

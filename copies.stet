@@ -50,14 +50,15 @@ pub fn Agreement.copy_source(
   @add_source(name, min(weight, current.weight), group)
   @copy_claims(original, name)
   if weight <= current.weight { return [] }
-  @replace_source(name, Source { weight, group })
+  @replace_and_recount(name, Source { weight, group })
 }
 
 // Every name that new_group tries has these words in it. So only groups that have them are counted,
 // and the others cost nothing.
 const copies_suffix = " and copies"
 
-// No source may be in the new group already, or that one would stop counting for itself.
+// Names the group for an original and its copy. No source may be in it already, or that one would
+// stop counting for itself.
 fn Agreement.new_group(self, original: Str, copy_name: Str) -> Text {
   claim is_new_group(result, original, @sources)
 
@@ -66,16 +67,16 @@ fn Agreement.new_group(self, original: Str, copy_name: Str) -> Text {
   prove appears_at(plain.bytes, copies_suffix.bytes, original.size)
 
   // The name grows at each try, so no group can be in its way twice.
-  for tries in 0..@group_sizes.size {
-    invariant group.starts_with(plain) and (group == plain or @group_sizes.has(plain))
-    invariant @group_sizes.count((taken, _) => taken.size >= group.size)
-      <= @group_sizes.size - tries
+  for tries in 0..@copy_group_sizes.size {
+    invariant group.starts_with(plain) and (group == plain or @copy_group_sizes.has(plain))
+    invariant @copy_group_sizes.count((taken, _) => taken.size >= group.size)
+      <= @copy_group_sizes.size - tries
 
-    if not @group_sizes.has(group) { break }
+    if not @copy_group_sizes.has(group) { break }
 
-    // Counting up from 2 would pass every group that this source's earlier copies are still in.
-    // Those had other names, or were made when there were fewer groups.
-    group += " ({copy_name}, {@group_sizes.size})"
+    // This is nearly always free at once, however often the original has been copied. Its earlier
+    // copies had other names, or were made when the number of such groups was different.
+    group += " ({copy_name}, {@copy_group_sizes.size})"
   }
 
   prove appears_at(group.bytes, copies_suffix.bytes, original.size)
@@ -90,7 +91,7 @@ fn Agreement.give_group(edit self, name: Str, take group: Text) {
   claim only_source_changed(old self, self, name) and identical(@lists, old @lists)
 
   spec earlier = @sources
-  set_source(edit @sources, edit @group_sizes, name, Source { ..@sources[name], group })
+  store_source(edit @sources, edit @copy_group_sizes, name, Source { ..@sources[name], group })
   prove every key: K {
     is_current(@lists.get(key), @claims.get(key), @sources, @rule)
   } by {

@@ -27,9 +27,10 @@ fn votes_for<V: Key + Copy + Owned>(
   })
 }
 
+// Gives a source a new weight or group, recounts its keys, and returns those whose answer changed.
 // Its group's other members may count for more or less now, but only for a value that this source
 // claims too. So no other key's answer can change.
-fn Agreement.replace_source(edit self, name: Str, take source: Source) -> List<Change<K, V>> {
+fn Agreement.replace_and_recount(edit self, name: Str, take source: Source) -> List<Change<K, V>> {
   proved require @sources.has(name)
   claim @source(name) == old source and only_source_changed(old self, self, name)
   claim are_the_changes(result, old self, self)
@@ -38,7 +39,7 @@ fn Agreement.replace_source(edit self, name: Str, take source: Source) -> List<C
 
   keys = @keys_by_source[name]
   spec earlier = @sources
-  set_source(edit @sources, edit @group_sizes, name, source)
+  store_source(edit @sources, edit @copy_group_sizes, name, source)
   prove every _, claims in @claims {
     if not claims.has(name) {
       identical(current_votes(claims, @sources), current_votes(claims, earlier))

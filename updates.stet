@@ -25,7 +25,7 @@ pub fn Agreement.apply(edit self, steps: [Step<K, V>]) -> List<Change<K, V>> fai
   spec planned = plan
 
   // The map hasn't changed so far, and nothing can fail from here on.
-  store_sources(edit @sources, edit @group_sizes, edit @keys_by_source, plan.revisions)
+  store_sources(edit @sources, edit @copy_group_sizes, edit @keys_by_source, plan.revisions)
   store_answers(edit @lists, plan.answers)
   store_claims(edit @claims, take plan.claims)
 
@@ -257,14 +257,14 @@ fn Agreement.changes_to(self, answers: Map<K, Answer<V>?>) -> List<Change<K, V>>
 
 fn store_sources<K: Key + Copy + Owned, V: Key + Copy + Owned>(
   edit sources: Map<Text, Source>,
-  edit group_sizes: Map<Text, Int>,
+  edit copy_group_sizes: Map<Text, Int>,
   edit keys_by_source: Map<Text, Set<K>>,
   revisions: Map<Text, Revision<K, V>>,
 ) {
   proved require every name: Text { sources.has(name) == keys_by_source.has(name) }
-  proved require are_counted(group_sizes, sources)
+  proved require are_counted(copy_group_sizes, sources)
   claim every name: Text { sources.has(name) == keys_by_source.has(name) }
-  claim are_counted(group_sizes, sources)
+  claim are_counted(copy_group_sizes, sources)
   claim every name: Text {
     sources.get(name) == revised_source(revisions, old sources, name)
   }
@@ -278,7 +278,7 @@ fn store_sources<K: Key + Copy + Owned, V: Key + Copy + Owned>(
 
   for name, revision in revisions {
     invariant every other: Text { sources.has(other) == keys_by_source.has(other) }
-    invariant are_counted(group_sizes, sources)
+    invariant are_counted(copy_group_sizes, sources)
     invariant every other: Text {
       sources.get(other)
         == if _rest.has(other) {
@@ -299,7 +299,7 @@ fn store_sources<K: Key + Copy + Owned, V: Key + Copy + Owned>(
       }
     }
 
-    set_source(edit sources, edit group_sizes, name, revision.source)
+    store_source(edit sources, edit copy_group_sizes, name, revision.source)
     if revision.source is not none {
       revision.revise_keys(edit keys_by_source.get_or_insert(name, Set()))
     } else {
