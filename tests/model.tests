@@ -1,7 +1,7 @@
 // Compares the package with a model that's written from SPEC.md, and shares no logic with it. The
 // model keeps only the claims and the sources, and works out each answer when it's asked.
 
-import agreement { Agreement, Answer, Change, Reason, Rule, Source, UpdateError, Weight }
+import agreement { Agreement, Answer, Change, Reason, Rule, Source, Step, UpdateError, Weight }
 import random
 
 // What a run's steps choose from.
@@ -34,32 +34,98 @@ type Pick = u16
 
 fn pick<T: Copy + Owned>(choices: [T], at: Pick) -> T { choices[Int(at) % choices.size] }
 
-// A step is taken by one source, on a key, a value, a weight or a group.
-data Step { source: Pick, action: Action }
-type Action = submit(Pick, Pick) | withdraw(Pick) | set_weight(Pick) | set_group(Pick)
+// The package's Step, with a pick in place of each source, key, value, weight and group.
+data Draw { source: Pick, action: Action }
 
-fn name_of(source: Int) -> Text { "source {source}" }
+type Action =
+  | add_source(Pick, Pick)
+  | submit(Pick, Pick)
+  | withdraw(Pick)
+  | set_weight(Pick)
+  | set_group(Pick)
+  | edition(List<(Pick, Pick)>)
+  | remove_source
 
-data Claim<K: Key + Copy + Owned, V: Key + Copy + Owned> { source: Int, key: K, value: V }
+// One that's made as a single call. None adds or removes a source, so none is refused.
+type CallDraw = Draw
+  where it.action is :submit(_, _) | :withdraw(_) | :set_weight(_) | :set_group(_)
+
+fn World.name(self, source: Int) -> Text { "source {source % @sources.size}" }
+
+fn World.step(self, draw: Draw) -> Step<K, V> {
+  name = @name(draw.source)
+  match draw.action {
+    :add_source(weight, group) => :add_source(name, pick(@weights, weight), pick(@groups, group))
+    :submit(key, value) => :submit(name, pick(@keys, key), pick(@values, value))
+    :withdraw(key) => :withdraw(name, pick(@keys, key))
+    :set_weight(weight) => :set_weight(name, pick(@weights, weight))
+    :set_group(group) => :set_group(name, pick(@groups, group))
+    :edition(picks) =>
+      :edition(name, picks.map(((key, value)) => (pick(@keys, key), pick(@values, value))))
+    :remove_source => :remove_source(name)
+  }
+}
+
+fn World.named_sources(self) -> Map<Text, Source> {
+  Map.of_pairs(List.filled_by(@sources.size, at => (@name(at), @sources[at])))
+}
+
+data Claim<K: Key + Copy + Owned, V: Key + Copy + Owned> { source: Text, key: K, value: V }
 
 type Model<K: Key + Copy + Owned, V: Key + Copy + Owned> {
   rule: Rule,
-  sources: List<Source>,
-  removed: Set<Int> = Set(),
+  sources: Map<Text, Source>,
   claims: List<Claim<K, V>>,
 }
 
-fn Model.apply(edit self, step: Step, world: World<K, V>) {
-  source = Int(step.source) % @sources.size
-  match step.action {
-    :submit(key, value) => {
-      @apply(Step { ..step, action: :withdraw(key) }, world)
-      @claims.push(Claim { source, key: pick(world.keys, key), value: pick(world.values, value) })
+// Takes the steps one by one, on a copy.
+fn Model.after(self, steps: [Step<K, V>]) -> Model<K, V> fails UpdateError<K> {
+  var model = self
+  for position, step in steps {
+    source = source_of(step)
+    model.take_step(source, step) catch reason { fail UpdateError { position, source, reason } }
+  }
+
+  model
+}
+
+fn source_of<K: Key + Copy + Owned, V: Key + Copy + Owned>(step: Step<K, V>) -> Str {
+  match step {
+    :add_source(name, _, _) | :submit(name, _, _) | :withdraw(name, _) => name
+    :set_weight(name, _) | :set_group(name, _) | :edition(name, _) | :remove_source(name) => name
+  }
+}
+
+fn Model.take_step(edit self, source: Str, step: Step<K, V>) fails Reason<K> {
+  if step is :add_source(_, _, _) {
+    if @sources.has(source) { fail :duplicate }
+  } else if not @sources.has(source) {
+    fail :unknown
+  }
+
+  match step {
+    :add_source(_, weight, group) => @sources[source] = Source { weight, group }
+    :submit(_, key, value) => {
+      @claims.retain(made => made.source != source or made.key != key)
+      @claims.push(Claim { source, key, value })
     }
-    :withdraw(key) =>
-      @claims.retain(made => made.source != source or made.key != pick(world.keys, key))
-    :set_weight(weight) => @sources[source].weight = pick(world.weights, weight)
-    :set_group(group) => @sources[source].group = pick(world.groups, group)
+    :withdraw(_, key) => @claims.retain(made => made.source != source or made.key != key)
+    :set_weight(_, weight) => @sources[source].weight = weight
+    :set_group(_, group) => @sources[source].group = group
+    :edition(_, entries) => {
+      @claims.retain(made => made.source != source)
+      for at, (key, value) in entries {
+        if entries[..at].any(earlier => earlier.0 == key and earlier.1 != value) {
+          fail :two_values(key)
+        }
+
+        @claims.push_unique(Claim { source, key, value })
+      }
+    }
+    :remove_source(_) => {
+      @claims.retain(made => made.source != source)
+      @sources.swap_remove(source)
+    }
   }
 }
 
@@ -93,26 +159,25 @@ fn Model.answer(self, key: K, values: [V]) -> Answer<V> {
 // Makes a new map from what the model has now, adding everything in reverse.
 fn Model.rebuilt(self) -> Agreement<K, V> {
   var map = Agreement<K, V>.new(@rule)
-  for at, source in reverse @sources {
-    if not @removed.has(at) { map.add_source(name_of(at), source.weight, source.group) }
+  for name in reverse @sources.keys() {
+    map.add_source(name, @sources[name].weight, @sources[name].group)
   }
 
-  for made in reverse @claims { map.submit(name_of(made.source), made.key, made.value) }
+  for made in reverse @claims { map.submit(made.source, made.key, made.value) }
   map
 }
 
-// Returns the changes that the step reported, if it's of a kind that reports them.
-fn apply<K: Key + Copy + Owned, V: Key + Copy + Owned>(
+// Returns the changes that the call reported, if it's of a kind that reports them.
+fn make_call<K: Key + Copy + Owned, V: Key + Copy + Owned>(
   edit map: Agreement<K, V>,
-  step: Step,
-  world: World<K, V>,
+  step: Step<K, V>,
 ) -> List<Change<K, V>>? {
-  name = name_of(Int(step.source) % world.sources.size)
-  match step.action {
-    :submit(key, value) => map.submit(name, pick(world.keys, key), pick(world.values, value))
-    :withdraw(key) => map.withdraw(name, pick(world.keys, key))
-    :set_weight(weight) => return map.set_weight(name, pick(world.weights, weight))
-    :set_group(group) => return map.set_group(name, pick(world.groups, group))
+  match step {
+    :submit(name, key, value) => map.submit(name, key, value)
+    :withdraw(name, key) => map.withdraw(name, key)
+    :set_weight(name, weight) => return map.set_weight(name, weight)
+    :set_group(name, group) => return map.set_group(name, group)
+    else => panic("that's no CallDraw's step")
   }
 
   none
@@ -123,15 +188,15 @@ fn expect_same<K: Key + Copy + Owned, V: Key + Copy + Owned>(
   model: Model<K, V>,
   world: World<K, V>,
 ) {
-  expect map.sources().size == model.sources.size - model.removed.size
-  for at, source in model.sources {
-    name = name_of(at)
-    if model.removed.has(at) {
-      expect map.source(name) is none and map.claims_by(name) is none
-    } else {
-      claims = model.claims.filter(made => made.source == at)
-      expect map.source(name) == source and map.sources().get(name) == source
+  names = world.named_sources().keys()
+  expect map.sources() == model.sources
+  for name in names {
+    if model.sources.get(name) is some(source) {
+      claims = model.claims.filter(made => made.source == name)
+      expect map.source(name) == source
       expect map.claims_by(name) == Map.of(claims, made => (made.key, made.value))
+    } else {
+      expect map.source(name) is none and map.claims_by(name) is none
     }
   }
 
@@ -142,11 +207,11 @@ fn expect_same<K: Key + Copy + Owned, V: Key + Copy + Owned>(
     expect map.settled().get(key) == if answer is :settled(value) { some(value) } else { none }
     expect map.disputed().has(key) == (answer == :disputed)
     expect map.short_of_evidence().has(key) == (answer == :short_of_evidence and claims.size > 0)
-    expect map.claims_about(key) == Map.of(claims, made => (name_of(made.source), made.value))
+    expect map.claims_about(key) == Map.of(claims, made => (made.source, made.value))
     expect map.support(key) == Map.of(claims, made => (made.value, model.support(key, made.value)))
-    for source in 0..model.sources.size {
-      expect map.claim_by(name_of(source), key)
-        == claims.first_where(made => made.source == source).map(made => made.value)
+    for name in names {
+      expect map.claim_by(name, key)
+        == claims.first_where(made => made.source == name).map(made => made.value)
     }
   }
 }
@@ -170,17 +235,15 @@ fn expect_changes<K: Key + Copy + Owned, V: Key + Copy + Owned>(
 fn expect_agreement<K: Key + Copy + Owned, V: Key + Copy + Owned>(
   world: World<K, V>,
   rule: Rule,
-  steps: [Step],
+  calls: [CallDraw],
 ) {
-  var model = Model<K, V> { rule, sources: world.sources, claims: [] }
+  var model = Model<K, V> { rule, sources: world.named_sources(), claims: [] }
   var map = model.rebuilt()
-  for step in steps {
+  for call in calls {
+    step = world.step(call)
     earlier = model
-    model.apply(step, world)
-    if apply(edit map, step, world) is some(changes) {
-      expect_changes(changes, earlier, model, world)
-    }
-
+    model = earlier.after([step])
+    if make_call(edit map, step) is some(changes) { expect_changes(changes, earlier, model, world) }
     expect_same(map, model, world)
   }
 
@@ -191,13 +254,17 @@ type Part = bolt | nut | washer
 type Grams = light | medium | heavy
 type SmallThreshold = Int where 1 <= it <= 6
 
-test "it agrees with the model" (support: SmallThreshold, lead: SmallThreshold, steps: List<Step>) {
-  expect_agreement(small_world(Part.all, Grams.all), Rule { support, lead }, steps)
+test "it agrees with the model" (
+  support: SmallThreshold,
+  lead: SmallThreshold,
+  calls: List<CallDraw>,
+) {
+  expect_agreement(small_world(Part.all, Grams.all), Rule { support, lead }, calls)
 }
 
 // Generated lists tend to be short, so their keys seldom gather many claims.
-fn long_run(size: Size) -> List<Step> {
-  var rng = random.new(7)
+fn long_run(size: Size, seed: u64 = 7) -> List<CallDraw> {
+  var rng = random.new(seed)
   List.filled_by(size, _ => {
     (source, first, second) = (random_pick(edit rng), random_pick(edit rng), random_pick(edit rng))
     action: Action = match rng.below(7) {
@@ -207,11 +274,19 @@ fn long_run(size: Size) -> List<Step> {
       else => :set_group(first)
     }
 
-    Step { source, action }
+    Draw { source, action }
   })
 }
 
 fn random_pick(edit rng: random.Rng) -> Pick { u16(rng.below(1 << 16)) }
+
+test "it agrees with the model over a run from a generated seed" (
+  support: SmallThreshold,
+  lead: SmallThreshold,
+  seed: u64,
+) {
+  expect_agreement(small_world(Part.all, Grams.all), Rule { support, lead }, long_run(50, seed))
+}
 
 test "it agrees with the model over a long run" {
   rule = Rule { support: each(1, 4, 7), lead: each(1, 2, 5) }
@@ -259,74 +334,6 @@ test "it agrees with the model on the largest weights and rules" {
   expect_agreement(world, rule, long_run(500))
 }
 
-// An update can take the steps above, and three more. The model takes them one by one, on a copy.
-data UpdateStep { source: Pick, action: UpdateAction }
-type UpdateAction = single(Action) | add(Pick, Pick) | edition(List<(Pick, Pick)>) | remove
-
-fn World.entries(self, picks: [(Pick, Pick)]) -> List<(K, V)> {
-  picks.map(((key, value)) => (pick(@keys, key), pick(@values, value)))
-}
-
-fn World.step(self, step: UpdateStep) -> agreement.Step<K, V> {
-  name = name_of(Int(step.source) % @sources.size)
-  match step.action {
-    :single(:submit(key, value)) => :submit(name, pick(@keys, key), pick(@values, value))
-    :single(:withdraw(key)) => :withdraw(name, pick(@keys, key))
-    :single(:set_weight(weight)) => :set_weight(name, pick(@weights, weight))
-    :single(:set_group(group)) => :set_group(name, pick(@groups, group))
-    :add(weight, group) => :add_source(name, pick(@weights, weight), pick(@groups, group))
-    :edition(picks) => :edition(name, @entries(picks))
-    :remove => :remove_source(name)
-  }
-}
-
-fn Model.take_step(edit self, step: UpdateStep, world: World<K, V>) fails Reason<K> {
-  source = Int(step.source) % @sources.size
-  if step.action is :add(_, _) {
-    if not @removed.has(source) { fail :duplicate }
-  } else if @removed.has(source) {
-    fail :unknown
-  }
-
-  match step.action {
-    :single(action) => @apply(Step { source: step.source, action }, world)
-    :add(weight, group) => {
-      @removed.swap_remove(source)
-      @sources[source] = Source {
-        weight: pick(world.weights, weight),
-        group: pick(world.groups, group),
-      }
-    }
-    :edition(picks) => {
-      @claims.retain(made => made.source != source)
-      entries = world.entries(picks)
-      for at, (key, value) in entries {
-        if entries[..at].any(earlier => earlier.0 == key and earlier.1 != value) {
-          fail :two_values(key)
-        }
-
-        @claims.push_unique(Claim { source, key, value })
-      }
-    }
-    :remove => {
-      @claims.retain(made => made.source != source)
-      @removed.add(source)
-    }
-  }
-}
-
-fn Model.updated(self, steps: [UpdateStep], world: World<K, V>) -> Model<K, V>
-    fails UpdateError<K> {
-  var model = self
-  for position, step in steps {
-    model.take_step(step, world) catch reason {
-      fail UpdateError { position, source: name_of(Int(step.source) % @sources.size), reason }
-    }
-  }
-
-  model
-}
-
 fn failure_of<T, K: Owned>(run: fn() -> T fails UpdateError<K>) -> UpdateError<K>? {
   _ = run() catch error { return error }
   none
@@ -335,23 +342,23 @@ fn failure_of<T, K: Owned>(run: fn() -> T fails UpdateError<K>) -> UpdateError<K
 fn expect_update<K: Key + Copy + Owned, V: Key + Copy + Owned>(
   edit map: Agreement<K, V>,
   edit model: Model<K, V>,
-  update: [UpdateStep],
+  update: [Draw],
   world: World<K, V>,
 ) {
-  var steps = copy update, sent = update.map(step => world.step(step))
+  var steps = update.map(draw => world.step(draw))
 
   // Most long updates have a bad step, so each is sent again without it, until it's taken.
-  while failure_of(() => model.updated(steps, world)) is some(error) {
-    expect failure_of(() => map.preview(sent)) == error
-    expect failure_of(() => map.apply(sent)) == error
+  while failure_of(() => model.after(steps)) is some(error) {
+    expect failure_of(() => map.preview(steps)) == error
+    expect failure_of(() => map.apply(steps)) == error
     expect map == model.rebuilt()
-    _ = (steps.remove(error.position), sent.remove(error.position))
+    _ = steps.remove(error.position)
   }
 
   earlier = model
-  model = earlier.updated(steps, world)
-  changes = map.preview(sent)
-  expect map.apply(sent) == changes
+  model = earlier.after(steps)
+  changes = map.preview(steps)
+  expect map.apply(steps) == changes
   expect_changes(changes, earlier, model, world)
   expect_same(map, model, world)
 
@@ -362,9 +369,9 @@ fn expect_update<K: Key + Copy + Owned, V: Key + Copy + Owned>(
 fn expect_updates<K: Key + Copy + Owned, V: Key + Copy + Owned>(
   world: World<K, V>,
   rule: Rule,
-  updates: [List<UpdateStep>],
+  updates: [List<Draw>],
 ) {
-  var model = Model<K, V> { rule, sources: world.sources, claims: [] }
+  var model = Model<K, V> { rule, sources: world.named_sources(), claims: [] }
   var map = model.rebuilt()
   for update in updates { expect_update(edit map, edit model, update, world) }
 }
@@ -372,24 +379,24 @@ fn expect_updates<K: Key + Copy + Owned, V: Key + Copy + Owned>(
 test "updates agree with the model" (
   support: SmallThreshold,
   lead: SmallThreshold,
-  updates: List<List<UpdateStep>>,
+  updates: List<List<Draw>>,
 ) {
   expect_updates(small_world(Part.all, Grams.all), Rule { support, lead }, updates)
 }
 
-fn many_updates(count: Size, longest: Size = 12) -> List<List<UpdateStep>> {
+fn many_updates(count: Size, longest: Size = 12) -> List<List<Draw>> {
   var rng = random.new(11)
   singles = long_run(1_000)
   List.filled_by(count, _ => List.filled_by(rng.below(longest + 1), _ => {
-    action: UpdateAction = match rng.below(16) {
-      0 => :remove
-      1..=3 => :add(random_pick(edit rng), random_pick(edit rng))
+    action: Action = match rng.below(16) {
+      0 => :remove_source
+      1..=3 => :add_source(random_pick(edit rng), random_pick(edit rng))
       4..=6 =>
         :edition(List.filled_by(rng.below(5), _ => (random_pick(edit rng), random_pick(edit rng))))
-      else => :single(pick(singles, random_pick(edit rng)).action)
+      else => pick(singles, random_pick(edit rng)).action
     }
 
-    UpdateStep { source: random_pick(edit rng), action }
+    Draw { source: random_pick(edit rng), action }
   }))
 }
 
@@ -415,15 +422,9 @@ test "updates agree with the model on the largest weights and rules" {
 }
 
 // Each copy follows an update, which lets the sources drift apart, and may free a name for it.
-data Round { update: List<UpdateStep>, original: Pick, name: Pick, weight: Pick }
+data Round { update: List<Draw>, original: Pick, name: Pick, weight: Pick }
 
-fn Model.has_group(self, group: Str) -> Bool {
-  for at, source in @sources {
-    if not @removed.has(at) and source.group == group { return true }
-  }
-
-  false
-}
+fn Model.has_group(self, group: Str) -> Bool { @sources.any((_, source) => source.group == group) }
 
 fn expect_copy<K: Key + Copy + Owned, V: Key + Copy + Owned>(
   edit map: Agreement<K, V>,
@@ -431,30 +432,28 @@ fn expect_copy<K: Key + Copy + Owned, V: Key + Copy + Owned>(
   round: Round,
   world: World<K, V>,
 ) {
-  original = Int(round.original) % model.sources.size
-  added = Int(round.name) % model.sources.size
-  (from, to, weight) = (name_of(original), name_of(added), pick(world.weights, round.weight))
-  if model.removed.has(original) {
-    expect map.copy_source(from, to, weight) fails :unknown(from)
-  } else if not model.removed.has(added) {
-    expect map.copy_source(from, to, weight) fails :duplicate(to)
+  (original, name) = (world.name(round.original), world.name(round.name))
+  weight = pick(world.weights, round.weight)
+  if not model.sources.has(original) {
+    expect map.copy_source(original, name, weight) fails :unknown(original)
+  } else if model.sources.has(name) {
+    expect map.copy_source(original, name, weight) fails :duplicate(name)
   } else {
     earlier = model
-    changes = map.copy_source(from, to, weight)
+    changes = map.copy_source(original, name, weight)
 
     // An original with no group is given one that no source was in, by the plain name if it can be.
     if model.sources[original].group is none {
-      plain = "{from} and copies"
-      group = map.sources()[from].group else ""
+      plain = "{original} and copies"
+      group = map.sources()[original].group else ""
       expect group.starts_with(plain) and not model.has_group(group)
       expect group == plain or model.has_group(plain)
       model.sources[original].group = group
     }
 
-    model.removed.swap_remove(added)
-    model.sources[added] = Source { ..model.sources[original], weight }
+    model.sources[name] = Source { ..model.sources[original], weight }
     for made in earlier.claims {
-      if made.source == original { model.claims.push(Claim { ..made, source: added }) }
+      if made.source == original { model.claims.push(Claim { ..made, source: name }) }
     }
 
     expect_changes(changes, earlier, model, world)
@@ -470,7 +469,7 @@ fn expect_copies<K: Key + Copy + Owned, V: Key + Copy + Owned>(
   rule: Rule,
   rounds: [Round],
 ) {
-  var model = Model<K, V> { rule, sources: world.sources, claims: [] }
+  var model = Model<K, V> { rule, sources: world.named_sources(), claims: [] }
   var map = model.rebuilt()
   for round in rounds {
     expect_update(edit map, edit model, round.update, world)
@@ -492,7 +491,7 @@ fn many_rounds(count: Size) -> List<Round> {
   many_updates(count).map(steps => {
     var update = copy steps
     (original, name, weight) = (random_pick(edit rng), random_pick(edit rng), random_pick(edit rng))
-    if rng.below(4) > 0 { update.push(UpdateStep { source: name, action: :remove }) }
+    if rng.below(4) > 0 { update.push(Draw { source: name, action: :remove_source }) }
     Round { update, original, name, weight }
   })
 }
