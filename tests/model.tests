@@ -156,6 +156,8 @@ fn Model.answer(self, key: K, values: [V]) -> Answer<V> {
   if has_rivals and is_supported { :disputed } else { :short_of_evidence }
 }
 
+fn Model.has_group(self, group: Str) -> Bool { @sources.any((_, source) => source.group == group) }
+
 // Makes a new map from what the model has now, adding everything in reverse.
 fn Model.rebuilt(self) -> Agreement<K, V> {
   var map = Agreement<K, V>.new(@rule)
@@ -167,27 +169,121 @@ fn Model.rebuilt(self) -> Agreement<K, V> {
   map
 }
 
-// Returns the changes that the call reported, if it's of a kind that reports them.
-fn make_call<K: Key + Copy + Owned, V: Key + Copy + Owned>(
-  edit map: Agreement<K, V>,
-  step: Step<K, V>,
-) -> List<Change<K, V>>? {
-  match step {
-    :submit(name, key, value) => map.submit(name, key, value)
-    :withdraw(name, key) => map.withdraw(name, key)
-    :set_weight(name, weight) => return map.set_weight(name, weight)
-    :set_group(name, group) => return map.set_group(name, group)
-    else => panic("that's no CallDraw's step")
-  }
-
-  none
+// A map and the model, which are given the same calls and compared after each.
+type Trial<K: Key + Copy + Owned, V: Key + Copy + Owned> {
+  world: World<K, V>,
+  model: Model<K, V>,
+  map: Agreement<K, V>,
 }
 
-fn expect_same<K: Key + Copy + Owned, V: Key + Copy + Owned>(
-  map: Agreement<K, V>,
-  model: Model<K, V>,
-  world: World<K, V>,
-) {
+// Both start with the world's sources, and no claims.
+fn Trial.new(world: World<K, V>, rule: Rule) -> Trial<K, V> {
+  model = Model<K, V> { rule, sources: world.named_sources(), claims: [] }
+  Trial { world, model, map: model.rebuilt() }
+}
+
+fn Trial.expect_calls(take self, calls: [CallDraw]) {
+  for call in calls { @expect_call(@world.step(call)) }
+
+  // A map with another history gives the same answers.
+  @map = @model.rebuilt()
+  @expect_same()
+}
+
+fn Trial.expect_updates(take self, updates: [List<Draw>]) {
+  for update in updates { @expect_update(update) }
+}
+
+fn Trial.expect_copies(take self, rounds: [Round]) {
+  for round in rounds {
+    @expect_update(round.update)
+    weight = pick(@world.weights, round.weight)
+    @expect_copy(@world.name(round.original), @world.name(round.name), weight)
+  }
+}
+
+fn Trial.expect_call(edit self, step: Step<K, V>) {
+  earlier = @model
+  @model = earlier.after([step])
+  match step {
+    :submit(name, key, value) => @map.submit(name, key, value)
+    :withdraw(name, key) => @map.withdraw(name, key)
+    :set_weight(name, weight) => {
+      changes = @map.set_weight(name, weight)
+      @expect_changes(changes, earlier)
+    }
+    :set_group(name, group) => {
+      changes = @map.set_group(name, group)
+      @expect_changes(changes, earlier)
+    }
+    else => panic("a CallDraw is one of those four")
+  }
+
+  @expect_same()
+}
+
+fn Trial.expect_update(edit self, update: [Draw]) {
+  var steps = update.map(draw => @world.step(draw))
+
+  // Most long updates have a bad step, so each is sent again without it, until it's taken.
+  while failure_of(() => @model.after(steps)) is some(error) {
+    expect failure_of(() => @map.preview(steps)) == error
+    expect failure_of(() => @map.apply(steps)) == error
+    expect @map == @model.rebuilt()
+    _ = steps.remove(error.position)
+  }
+
+  earlier = @model
+  @model = earlier.after(steps)
+  changes = @map.preview(steps)
+  expect @map.apply(steps) == changes
+  @expect_changes(changes, earlier)
+  @expect_same()
+}
+
+fn Trial.expect_copy(edit self, original: Str, name: Str, weight: Weight) {
+  if not @model.sources.has(original) {
+    expect @map.copy_source(original, name, weight) fails :unknown(original)
+  } else if @model.sources.has(name) {
+    expect @map.copy_source(original, name, weight) fails :duplicate(name)
+  } else {
+    earlier = @model
+    changes = @map.copy_source(original, name, weight)
+
+    // An original with no group is given one that no source was in, by the plain name if it can be.
+    if @model.sources[original].group is none {
+      plain = "{original} and copies"
+      group = @map.sources()[original].group else ""
+      expect group.starts_with(plain) and not @model.has_group(group)
+      expect group == plain or @model.has_group(plain)
+      @model.sources[original].group = group
+    }
+
+    @model.sources[name] = Source { ..@model.sources[original], weight }
+    for made in earlier.claims {
+      if made.source == original { @model.claims.push(Claim { ..made, source: name }) }
+    }
+
+    @expect_changes(changes, earlier)
+    if weight <= @model.sources[original].weight { expect changes.is_empty() }
+  }
+
+  @expect_same()
+}
+
+fn Trial.expect_changes(self, changes: [Change<K, V>], earlier: Model<K, V>) {
+  expected = @world.keys.map(key => Change {
+    key,
+    before: earlier.answer(key, @world.values),
+    after: @model.answer(key, @world.values),
+  })
+
+  expect changes.sorted_by(change => @world.keys.find(change.key) else -1)
+    == expected.filter(change => change.before != change.after)
+}
+
+fn Trial.expect_same(self) {
+  Trial { world, model, map } = self
   names = world.named_sources().keys()
   expect map.sources() == model.sources
   for name in names {
@@ -214,40 +310,14 @@ fn expect_same<K: Key + Copy + Owned, V: Key + Copy + Owned>(
         == claims.first_where(made => made.source == name).map(made => made.value)
     }
   }
+
+  // Single calls that only add what the model has now would have made the very same map.
+  expect map == model.rebuilt()
 }
 
-fn expect_changes<K: Key + Copy + Owned, V: Key + Copy + Owned>(
-  changes: [Change<K, V>],
-  earlier: Model<K, V>,
-  model: Model<K, V>,
-  world: World<K, V>,
-) {
-  expected = world.keys.map(key => Change {
-    key,
-    before: earlier.answer(key, world.values),
-    after: model.answer(key, world.values),
-  })
-
-  expect changes.sorted_by(change => world.keys.find(change.key) else -1)
-    == expected.filter(change => change.before != change.after)
-}
-
-fn expect_agreement<K: Key + Copy + Owned, V: Key + Copy + Owned>(
-  world: World<K, V>,
-  rule: Rule,
-  calls: [CallDraw],
-) {
-  var model = Model<K, V> { rule, sources: world.named_sources(), claims: [] }
-  var map = model.rebuilt()
-  for call in calls {
-    step = world.step(call)
-    earlier = model
-    model = earlier.after([step])
-    if make_call(edit map, step) is some(changes) { expect_changes(changes, earlier, model, world) }
-    expect_same(map, model, world)
-  }
-
-  expect_same(model.rebuilt(), model, world)
+fn failure_of<T, K: Owned>(run: fn() -> T fails UpdateError<K>) -> UpdateError<K>? {
+  _ = run() catch error { return error }
+  none
 }
 
 type Part = bolt | nut | washer
@@ -259,7 +329,7 @@ test "it agrees with the model" (
   lead: SmallThreshold,
   calls: List<CallDraw>,
 ) {
-  expect_agreement(small_world(Part.all, Grams.all), Rule { support, lead }, calls)
+  Trial(small_world(Part.all, Grams.all), Rule { support, lead }).expect_calls(calls)
 }
 
 // Generated lists tend to be short, so their keys seldom gather many claims.
@@ -285,24 +355,24 @@ test "it agrees with the model over a run from a generated seed" (
   lead: SmallThreshold,
   seed: u64,
 ) {
-  expect_agreement(small_world(Part.all, Grams.all), Rule { support, lead }, long_run(50, seed))
+  Trial(small_world(Part.all, Grams.all), Rule { support, lead }).expect_calls(long_run(50, seed))
 }
 
 test "it agrees with the model over a long run" {
   rule = Rule { support: each(1, 4, 7), lead: each(1, 2, 5) }
-  expect_agreement(small_world(Part.all, Grams.all), rule, long_run(500))
+  Trial(small_world(Part.all, Grams.all), rule).expect_calls(long_run(500))
 }
 
 type Price = Decimal(2)
 
 test "it agrees with the model on Decimal values" {
   world = small_world<Text, Price>(["bolt", "nut", ""], [0.00, 0.01, -0.01])
-  expect_agreement(world, Rule { support: 4, lead: 2 }, long_run(500))
+  Trial(world, Rule { support: 4, lead: 2 }).expect_calls(long_run(500))
 }
 
 test "it agrees with the model on keys and values that may be none" {
   world = small_world<Text?, Int?>(["bolt", "", none], [none, 0, 1])
-  expect_agreement(world, Rule { support: 4, lead: 2 }, long_run(500))
+  Trial(world, Rule { support: 4, lead: 2 }).expect_calls(long_run(500))
 }
 
 // Enough of everything that a key gathers dozens of claims, and a source dozens of keys.
@@ -319,61 +389,19 @@ fn large_world(key_count: Size, source_count: Size) -> World<Int, Int> {
 
 test "it agrees with the model on keys that many sources have claims about" {
   world = large_world(key_count: 2, source_count: 70)
-  expect_agreement(world, Rule { support: 20, lead: 4 }, long_run(800))
+  Trial(world, Rule { support: 20, lead: 4 }).expect_calls(long_run(800))
 }
 
 test "it agrees with the model on sources that have claims about many keys" {
   world = large_world(key_count: 70, source_count: 3)
-  expect_agreement(world, Rule { support: 3, lead: 2 }, long_run(800))
+  Trial(world, Rule { support: 3, lead: 2 }).expect_calls(long_run(800))
 }
 
 test "it agrees with the model on the largest weights and rules" {
   most = Int.max_value()
   world = World { ..small_world(Part.all, Grams.all), weights: [0, 1, most - 1, most] }
   rule = Rule { support: each(1, most), lead: each(1, most) }
-  expect_agreement(world, rule, long_run(500))
-}
-
-fn failure_of<T, K: Owned>(run: fn() -> T fails UpdateError<K>) -> UpdateError<K>? {
-  _ = run() catch error { return error }
-  none
-}
-
-fn expect_update<K: Key + Copy + Owned, V: Key + Copy + Owned>(
-  edit map: Agreement<K, V>,
-  edit model: Model<K, V>,
-  update: [Draw],
-  world: World<K, V>,
-) {
-  var steps = update.map(draw => world.step(draw))
-
-  // Most long updates have a bad step, so each is sent again without it, until it's taken.
-  while failure_of(() => model.after(steps)) is some(error) {
-    expect failure_of(() => map.preview(steps)) == error
-    expect failure_of(() => map.apply(steps)) == error
-    expect map == model.rebuilt()
-    _ = steps.remove(error.position)
-  }
-
-  earlier = model
-  model = earlier.after(steps)
-  changes = map.preview(steps)
-  expect map.apply(steps) == changes
-  expect_changes(changes, earlier, model, world)
-  expect_same(map, model, world)
-
-  // Single calls can carry on from here, since they'd have made the very same map.
-  expect map == model.rebuilt()
-}
-
-fn expect_updates<K: Key + Copy + Owned, V: Key + Copy + Owned>(
-  world: World<K, V>,
-  rule: Rule,
-  updates: [List<Draw>],
-) {
-  var model = Model<K, V> { rule, sources: world.named_sources(), claims: [] }
-  var map = model.rebuilt()
-  for update in updates { expect_update(edit map, edit model, update, world) }
+  Trial(world, rule).expect_calls(long_run(500))
 }
 
 test "updates agree with the model" (
@@ -381,7 +409,7 @@ test "updates agree with the model" (
   lead: SmallThreshold,
   updates: List<List<Draw>>,
 ) {
-  expect_updates(small_world(Part.all, Grams.all), Rule { support, lead }, updates)
+  Trial(small_world(Part.all, Grams.all), Rule { support, lead }).expect_updates(updates)
 }
 
 fn many_updates(count: Size, longest: Size = 12) -> List<List<Draw>> {
@@ -402,87 +430,35 @@ fn many_updates(count: Size, longest: Size = 12) -> List<List<Draw>> {
 
 test "updates agree with the model over a long run" {
   rule = Rule { support: each(1, 4, 7), lead: each(1, 2, 5) }
-  expect_updates(small_world(Part.all, Grams.all), rule, many_updates(300))
+  Trial(small_world(Part.all, Grams.all), rule).expect_updates(many_updates(300))
 }
 
 test "updates agree with the model on keys and values that may be none" {
   world = small_world<Text?, Int?>(["bolt", "", none], [none, 0, 1])
-  expect_updates(world, Rule { support: 4, lead: 2 }, many_updates(300))
+  Trial(world, Rule { support: 4, lead: 2 }).expect_updates(many_updates(300))
 }
 
 test "updates agree with the model on keys that many sources have claims about" {
   world = large_world(key_count: 2, source_count: 70)
-  expect_updates(world, Rule { support: 20, lead: 4 }, many_updates(60, longest: 60))
+  Trial(world, Rule { support: 20, lead: 4 }).expect_updates(many_updates(60, longest: 60))
 }
 
 test "updates agree with the model on the largest weights and rules" {
   most = Int.max_value()
   world = World { ..small_world(Part.all, Grams.all), weights: [0, 1, most - 1, most] }
-  expect_updates(world, Rule { support: each(1, most), lead: each(1, most) }, many_updates(300))
+  Trial(world, Rule { support: each(1, most), lead: each(1, most) })
+    .expect_updates(many_updates(300))
 }
 
 // Each copy follows an update, which lets the sources drift apart, and may free a name for it.
 data Round { update: List<Draw>, original: Pick, name: Pick, weight: Pick }
-
-fn Model.has_group(self, group: Str) -> Bool { @sources.any((_, source) => source.group == group) }
-
-fn expect_copy<K: Key + Copy + Owned, V: Key + Copy + Owned>(
-  edit map: Agreement<K, V>,
-  edit model: Model<K, V>,
-  round: Round,
-  world: World<K, V>,
-) {
-  (original, name) = (world.name(round.original), world.name(round.name))
-  weight = pick(world.weights, round.weight)
-  if not model.sources.has(original) {
-    expect map.copy_source(original, name, weight) fails :unknown(original)
-  } else if model.sources.has(name) {
-    expect map.copy_source(original, name, weight) fails :duplicate(name)
-  } else {
-    earlier = model
-    changes = map.copy_source(original, name, weight)
-
-    // An original with no group is given one that no source was in, by the plain name if it can be.
-    if model.sources[original].group is none {
-      plain = "{original} and copies"
-      group = map.sources()[original].group else ""
-      expect group.starts_with(plain) and not model.has_group(group)
-      expect group == plain or model.has_group(plain)
-      model.sources[original].group = group
-    }
-
-    model.sources[name] = Source { ..model.sources[original], weight }
-    for made in earlier.claims {
-      if made.source == original { model.claims.push(Claim { ..made, source: name }) }
-    }
-
-    expect_changes(changes, earlier, model, world)
-    if weight <= model.sources[original].weight { expect changes.is_empty() }
-  }
-
-  expect_same(map, model, world)
-  expect map == model.rebuilt()
-}
-
-fn expect_copies<K: Key + Copy + Owned, V: Key + Copy + Owned>(
-  world: World<K, V>,
-  rule: Rule,
-  rounds: [Round],
-) {
-  var model = Model<K, V> { rule, sources: world.named_sources(), claims: [] }
-  var map = model.rebuilt()
-  for round in rounds {
-    expect_update(edit map, edit model, round.update, world)
-    expect_copy(edit map, edit model, round, world)
-  }
-}
 
 test "copies agree with the model" (
   support: SmallThreshold,
   lead: SmallThreshold,
   rounds: List<Round>,
 ) {
-  expect_copies(small_world(Part.all, Grams.all), Rule { support, lead }, rounds)
+  Trial(small_world(Part.all, Grams.all), Rule { support, lead }).expect_copies(rounds)
 }
 
 // Most of these updates end by removing the source that has the copy's name.
@@ -498,18 +474,18 @@ fn many_rounds(count: Size) -> List<Round> {
 
 test "copies agree with the model over a long run" {
   rule = Rule { support: each(1, 4, 7), lead: each(1, 2, 5) }
-  expect_copies(small_world(Part.all, Grams.all), rule, many_rounds(300))
+  Trial(small_world(Part.all, Grams.all), rule).expect_copies(many_rounds(300))
 }
 
 test "copies agree with the model on keys and values that may be none" {
   world = small_world<Text?, Int?>(["bolt", "", none], [none, 0, 1])
-  expect_copies(world, Rule { support: 4, lead: 2 }, many_rounds(300))
+  Trial(world, Rule { support: 4, lead: 2 }).expect_copies(many_rounds(300))
 }
 
 test "copies agree with the model on the largest weights and rules" {
   most = Int.max_value()
   world = World { ..small_world(Part.all, Grams.all), weights: [0, 1, most - 1, most] }
-  expect_copies(world, Rule { support: each(1, most), lead: each(1, most) }, many_rounds(300))
+  Trial(world, Rule { support: each(1, most), lead: each(1, most) }).expect_copies(many_rounds(300))
 }
 
 test "copies agree with the model where groups have the names that copies would be given" {
@@ -521,5 +497,5 @@ test "copies agree with the model where groups have the names that copies would 
     none,
   ]
   world = World { ..small_world(Part.all, Grams.all), groups }
-  expect_copies(world, Rule { support: 4, lead: 2 }, many_rounds(1_000))
+  Trial(world, Rule { support: 4, lead: 2 }).expect_copies(many_rounds(1_000))
 }
