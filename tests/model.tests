@@ -2,73 +2,8 @@
 // model keeps only the claims and the sources, and works out each answer when it's asked.
 
 import agreement { Agreement, Answer, Change, Reason, Rule, Source, Step, UpdateError, Weight }
-import random
-
-// What a run's steps choose from.
-data World<K: Key + Copy + Owned, V: Key + Copy + Owned> {
-  keys: List<K>,
-  values: List<V>,
-  sources: List<Source>,
-  weights: List<Weight>,
-  groups: List<Text?>,
-}
-
-// There are few of everything, so that steps often meet.
-fn small_world<K: Key + Copy + Owned, V: Key + Copy + Owned>(
-  keys: [K],
-  values: [V],
-) -> World<K, V> {
-  sources: List<Source> = [
-    Source { weight: 1, group: "feed" },
-    Source { weight: 2, group: "feed" },
-    Source { weight: 2, group: none },
-    Source { weight: 3, group: none },
-    Source { weight: 4, group: none },
-  ]
-
-  World { keys, values, sources, weights: [0, 1, 2, 3, 4, 5], groups: ["feed", "mirror", none] }
-}
-
-// A position in one of a world's lists. It wraps around, so a step makes sense in any world.
-type Pick = u16
-
-fn pick<T: Copy + Owned>(choices: [T], at: Pick) -> T { choices[Int(at) % choices.size] }
-
-// The package's Step, with a pick in place of each source, key, value, weight and group.
-data Draw { source: Pick, action: Action }
-
-type Action =
-  | add_source(Pick, Pick)
-  | submit(Pick, Pick)
-  | withdraw(Pick)
-  | set_weight(Pick)
-  | set_group(Pick)
-  | edition(List<(Pick, Pick)>)
-  | remove_source
-
-// One that's made as a single call. None adds or removes a source, so none is refused.
-type CallDraw = Draw
-  where it.action is :submit(_, _) | :withdraw(_) | :set_weight(_) | :set_group(_)
-
-fn World.name(self, source: Int) -> Text { "source {source % @sources.size}" }
-
-fn World.step(self, draw: Draw) -> Step<K, V> {
-  name = @name(draw.source)
-  match draw.action {
-    :add_source(weight, group) => :add_source(name, pick(@weights, weight), pick(@groups, group))
-    :submit(key, value) => :submit(name, pick(@keys, key), pick(@values, value))
-    :withdraw(key) => :withdraw(name, pick(@keys, key))
-    :set_weight(weight) => :set_weight(name, pick(@weights, weight))
-    :set_group(group) => :set_group(name, pick(@groups, group))
-    :edition(picks) =>
-      :edition(name, picks.map(((key, value)) => (pick(@keys, key), pick(@values, value))))
-    :remove_source => :remove_source(name)
-  }
-}
-
-fn World.named_sources(self) -> Map<Text, Source> {
-  Map.of_pairs(List.filled_by(@sources.size, at => (@name(at), @sources[at])))
-}
+import ./draws { CallDraw, Draw, Round, World }
+import ./draws { large_world, long_run, many_rounds, many_updates, pick, small_world }
 
 data Claim<K: Key + Copy + Owned, V: Key + Copy + Owned> { source: Text, key: K, value: V }
 
@@ -322,6 +257,7 @@ fn failure_of<T, K: Owned>(run: fn() -> T fails UpdateError<K>) -> UpdateError<K
 
 type Part = bolt | nut | washer
 type Grams = light | medium | heavy
+type Price = Decimal(2)
 type SmallThreshold = Int where 1 <= it <= 6
 
 test "it agrees with the model" (
@@ -331,24 +267,6 @@ test "it agrees with the model" (
 ) {
   Trial(small_world(Part.all, Grams.all), Rule { support, lead }).expect_calls(calls)
 }
-
-// Generated lists tend to be short, so their keys seldom gather many claims.
-fn long_run(size: Size, seed: u64 = 7) -> List<CallDraw> {
-  var rng = random.new(seed)
-  List.filled_by(size, _ => {
-    (source, first, second) = (random_pick(edit rng), random_pick(edit rng), random_pick(edit rng))
-    action: Action = match rng.below(7) {
-      0..=2 => :submit(first, second)
-      3 => :withdraw(first)
-      4 | 5 => :set_weight(first)
-      else => :set_group(first)
-    }
-
-    Draw { source, action }
-  })
-}
-
-fn random_pick(edit rng: random.Rng) -> Pick { u16(rng.below(1 << 16)) }
 
 test "it agrees with the model over a run from a generated seed" (
   support: SmallThreshold,
@@ -363,8 +281,6 @@ test "it agrees with the model over a long run" {
   Trial(small_world(Part.all, Grams.all), rule).expect_calls(long_run(500))
 }
 
-type Price = Decimal(2)
-
 test "it agrees with the model on Decimal values" {
   world = small_world<Text, Price>(["bolt", "nut", ""], [0.00, 0.01, -0.01])
   Trial(world, Rule { support: 4, lead: 2 }).expect_calls(long_run(500))
@@ -373,18 +289,6 @@ test "it agrees with the model on Decimal values" {
 test "it agrees with the model on keys and values that may be none" {
   world = small_world<Text?, Int?>(["bolt", "", none], [none, 0, 1])
   Trial(world, Rule { support: 4, lead: 2 }).expect_calls(long_run(500))
-}
-
-// Enough of everything that a key gathers dozens of claims, and a source dozens of keys.
-fn large_world(key_count: Size, source_count: Size) -> World<Int, Int> {
-  groups = List.filled_by(20, at => if at < 12 { some("group {at}") } else { none })
-  World {
-    keys: List.filled_by(key_count, key => key),
-    values: List.filled_by(12, value => value),
-    sources: List.filled_by(source_count, at => Source { weight: 1, group: groups[at % 20] }),
-    weights: [0, 1, 2, 3, 5, 20],
-    groups,
-  }
 }
 
 test "it agrees with the model on keys that many sources have claims about" {
@@ -412,22 +316,6 @@ test "updates agree with the model" (
   Trial(small_world(Part.all, Grams.all), Rule { support, lead }).expect_updates(updates)
 }
 
-fn many_updates(count: Size, longest: Size = 12) -> List<List<Draw>> {
-  var rng = random.new(11)
-  singles = long_run(1_000)
-  List.filled_by(count, _ => List.filled_by(rng.below(longest + 1), _ => {
-    action: Action = match rng.below(16) {
-      0 => :remove_source
-      1..=3 => :add_source(random_pick(edit rng), random_pick(edit rng))
-      4..=6 =>
-        :edition(List.filled_by(rng.below(5), _ => (random_pick(edit rng), random_pick(edit rng))))
-      else => pick(singles, random_pick(edit rng)).action
-    }
-
-    Draw { source: random_pick(edit rng), action }
-  }))
-}
-
 test "updates agree with the model over a long run" {
   rule = Rule { support: each(1, 4, 7), lead: each(1, 2, 5) }
   Trial(small_world(Part.all, Grams.all), rule).expect_updates(many_updates(300))
@@ -450,26 +338,12 @@ test "updates agree with the model on the largest weights and rules" {
     .expect_updates(many_updates(300))
 }
 
-// Each copy follows an update, which lets the sources drift apart, and may free a name for it.
-data Round { update: List<Draw>, original: Pick, name: Pick, weight: Pick }
-
 test "copies agree with the model" (
   support: SmallThreshold,
   lead: SmallThreshold,
   rounds: List<Round>,
 ) {
   Trial(small_world(Part.all, Grams.all), Rule { support, lead }).expect_copies(rounds)
-}
-
-// Most of these updates end by removing the source that has the copy's name.
-fn many_rounds(count: Size) -> List<Round> {
-  var rng = random.new(13)
-  many_updates(count).map(steps => {
-    var update = copy steps
-    (original, name, weight) = (random_pick(edit rng), random_pick(edit rng), random_pick(edit rng))
-    if rng.below(4) > 0 { update.push(Draw { source: name, action: :remove_source }) }
-    Round { update, original, name, weight }
-  })
 }
 
 test "copies agree with the model over a long run" {
