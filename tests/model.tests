@@ -363,13 +363,21 @@ test "copies agree with the model on the largest weights and rules" {
 }
 
 test "copies agree with the model where groups have the names that copies would be given" {
+  // The last is tried when source 3 is copied as source 1, if its plain name is one of two in use.
   groups: List<Text?> = [
+    none,
+    none,
     "source 2 and copies",
     "source 3 and copies",
-    "source 3 and copies 2",
-    none,
-    none,
+    "source 3 and copies (source 1, 2)",
   ]
   world = World { ..small_world(Part.all, Grams.all), groups }
-  Trial(world, Rule { support: 4, lead: 2 }).expect_copies(many_rounds(1_000))
+  rule = Rule { support: 4, lead: 2 }
+  Trial(world, rule).expect_copies(many_rounds(1_000))
+
+  // Few of those rounds get as far as that name, so these all make that copy, from no group.
+  setup = [Draw { source: 1, action: :remove_source }, Draw { source: 3, action: :set_group(0) }]
+  rounds = many_rounds(1_000)
+    .map(round => Round { ..round, update: round.update + setup, original: 3, name: 1 })
+  Trial(world, rule).expect_copies(rounds)
 }
