@@ -4,7 +4,7 @@
 pub module
 
 part copies, recounts, steps, tables, updates
-part promises, update_promises, proofs/copies, proofs/tables, proofs/updates
+part promises, update_promises, proofs/answers, proofs/copies, proofs/tables, proofs/updates
 
 must not panic
 

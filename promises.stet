@@ -89,12 +89,6 @@ spec fn are_the_changes<K: Key + Copy + Owned, V: Key + Copy + Owned>(
 // How many keys a source has a claim about.
 spec fn Agreement.key_count(self, source: Str) -> Int { @keys_by_source.get(source)?.size else 0 }
 
-// They have the same entries in the same order, though their tables may differ in size.
-spec fn are_same_claims<V: Key + Copy + Owned>(a: Map<Text, V>?, b: Map<Text, V>?) -> Bool {
-  left = a else return b is none
-  b is some(right) and identical(left.entry_list(), right.entry_list())
-}
-
 spec fn is_current<V: Key + Copy + Owned>(
   listed: Answer<V>?,
   claims: Map<Text, V>?,
@@ -125,25 +119,6 @@ spec fn vote_by<V: Key + Copy + Owned>(source: Source?, value: V) -> Vote<V> {
   Vote { value, weight: known.weight, group: known.group }
 }
 
-proof fn other_sources_are_ignored<V: Key + Copy + Owned>(
-  claims: Map<Text, V>,
-  a: Map<Text, Source>,
-  b: Map<Text, Source>,
-) {
-  require every name, _ in claims { a.get(name) == b.get(name) }
-  claim identical(current_votes(claims, a), current_votes(claims, b))
-}
-
-proof fn each_vote_is_a_claim<V: Key + Copy + Owned>(
-  claims: Map<Text, V>,
-  sources: Map<Text, Source>,
-) {
-  claim every at, vote in current_votes(claims, sources) {
-    claims.get(claims.key_at(at)) == vote.value
-      and vote == vote_by(sources.get(claims.key_at(at)), vote.value)
-  }
-}
-
 // Two maps give the same answer for a key if they have the same rule, the same claims about that
 // key, and the same weights and groups for the sources of those claims, however each came to be.
 pub proof fn history_is_ignored<K: Key + Copy + Owned, V: Key + Copy + Owned>(
@@ -159,23 +134,14 @@ pub proof fn history_is_ignored<K: Key + Copy + Owned, V: Key + Copy + Owned>(
 
   claim a.answer(key) == b.answer(key)
 
-  // If either map has the key, it has a first claim about it, which the other has too.
-  prove if a.claims.get(key) is some(left) { b.claim_by(left.key_at(0), key) is not none }
-  prove if b.claims.get(key) is some(right) { a.claim_by(right.key_at(0), key) is not none }
-
-  if a.claims.get(key) is some(left) and b.claims.get(key) is some(right) {
-    // The claims differ only in their order, and so the votes do too.
-    prove left == right
-    other_sources_are_ignored(right, a.sources, b.sources)
-    permutation_of_equal_maps(left, right)
-    ours = current_votes(left, a.sources)
-    theirs = current_votes(right, b.sources)
-    prove every value: V { votes.support(ours, value) == votes.support(theirs, value) } by {
-      votes.order_is_ignored(ours, theirs, value)
-    }
-
-    verdict.one_right_answer(ours, theirs, a.rule, a.answer(key), b.answer(key))
-  }
+  same_claims_give_same_support(a, b, key)
+  verdict.one_right_answer(
+    a.votes_about(key),
+    b.votes_about(key),
+    a.rule,
+    a.answer(key),
+    b.answer(key),
+  )
 }
 
 // A value only stands on the word of a source that counts for something, and ahead of every rival.

@@ -122,14 +122,6 @@ spec fn answer_in<K: Key + Copy + Owned, V: Key + Copy + Owned>(
   listed else :short_of_evidence
 }
 
-spec fn claim_in<K: Key + Copy + Owned, V: Key + Copy + Owned>(
-  stored: Map<K, Map<Text, V>>,
-  name: Str,
-  key: K,
-) -> V? {
-  (try stored.get(key)).get(name)
-}
-
 spec fn claims_to_store<K: Key + Copy + Owned, V: Key + Copy + Owned>(
   touched: Map<K, Map<Text, V>>,
   stored: Map<K, Map<Text, V>>,

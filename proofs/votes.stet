@@ -1,3 +1,5 @@
+// Lemmas about how one vote more, or another order or group, bears on a value's support.
+
 part of votes
 
 spec fn added_by<V: Key + Copy + Owned>(vote: Vote<V>, earlier: [Vote<V>], value: V) -> Int {
