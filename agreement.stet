@@ -3,8 +3,8 @@
 
 pub module
 
-part copies, recounts, steps, tables, updates
-part promises, update_promises, proofs/answers, proofs/copies, proofs/tables, proofs/updates
+part copies, promises, recounts, steps, tables, updates
+part proofs/answers, proofs/copies, proofs/tables, proofs/updates
 
 must not panic
 
