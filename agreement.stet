@@ -157,7 +157,7 @@ pub fn Agreement.submit(edit self, source: Str, key: K, take value: V) fails Sou
   if not @sources.has(source) { fail :unknown(source) }
   @claims.get_or_insert(key, Map()).set(source, value)
   @keys_by_source[source].add(key)
-  @lists.set(key, answer_for(@claims[key], @sources, @rule))
+  @lists.set(key, answer_for(@claims[key], @rule, name => @sources.get(name)))
 }
 
 // Takes back a source's claim about a key, if it has one.
@@ -175,7 +175,7 @@ pub fn Agreement.withdraw(edit self, source: Str, key: K) fails SourceError {
     @lists.set(key, none)
   } else {
     free_spare_room(edit claims, claims.size + 1)
-    @lists.set(key, answer_for(claims, @sources, @rule))
+    @lists.set(key, answer_for(claims, @rule, name => @sources.get(name)))
   }
 }
 
@@ -271,5 +271,5 @@ pub fn Agreement.support(self, key: K) -> Map<V, Support> {
     each_vote_is_a_claim(claims, @sources)
   }
 
-  votes.tally(votes_for(claims, @sources))
+  votes.tally(votes_for(claims, name => @sources.get(name)))
 }

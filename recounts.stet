@@ -2,28 +2,29 @@
 
 part of agreement
 
+// `source_of` looks up a source by its name. An update's are those that it will leave, which aren't
+// stored yet.
 fn answer_for<V: Key + Copy + Owned>(
   claims: Map<Text, V>,
-  sources: Map<Text, Source>,
   rule: Rule,
+  source_of: pure fn(Str) -> read Source?,
 ) -> Answer<V> {
-  proved require every name, _ in claims { sources.has(name) }
-  claim verdict.is_right(result, current_votes(claims, sources), rule)
+  proved require every name, _ in claims { source_of(name) is not none }
+  claim verdict.is_right(result, votes_with(claims, source_of), rule)
 
-  verdict.decide(votes_for(claims, sources), rule)
+  verdict.decide(votes_for(claims, source_of), rule)
 }
 
 fn votes_for<V: Key + Copy + Owned>(
   claims: Map<Text, V>,
-  sources: Map<Text, Source>,
+  source_of: pure fn(Str) -> read Source?,
 ) -> List<Vote<V>> {
-  proved require every name, _ in claims { sources.has(name) }
-  claim identical(result, current_votes(claims, sources))
+  proved require every name, _ in claims { source_of(name) is not none }
+  claim identical(result, votes_with(claims, source_of))
 
-  claims.map((name, value) => Vote {
-    value,
-    weight: sources[name].weight,
-    group: sources[name].group,
+  claims.map((name, value) => {
+    source = source_of(name) else panic("a source that has a claim is known")
+    Vote { value, weight: source.weight, group: source.group }
   })
 }
 
@@ -78,7 +79,8 @@ fn Agreement.replace_and_recount(edit self, name: Str, take source: Source) -> L
     }
 
     before = @lists.get(key) else panic("a key that has a claim is in a list")
-    after = answer_for(@claims[key], @sources, @rule)
+    after = answer_for(@claims[key], @rule, voter => @sources.get(voter))
+    prove verdict.is_right(after, current_votes(@claims[key], @sources), @rule)
     if after != before {
       @lists.set(key, after)
       changes.push(Change { key, before, after })

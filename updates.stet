@@ -200,19 +200,13 @@ fn recount<K: Key + Copy + Owned, V: Key + Copy + Owned>(
       is_recounted(listed, touched[done], revisions, sources, rule)
     }
 
-    cast = claims.map((name, value) => {
-      revised = if revisions.get(name) is some(revision) {
-        revision.source
-      } else {
-        sources.get(name)
-      }
-
-      source = revised else panic("a source that's removed has no claims")
-      Vote { value, weight: source.weight, group: source.group }
-    })
-
-    prove identical(cast, revised_votes(claims, revisions, sources))
-    answers.set(key, if claims.is_empty() { none } else { verdict.decide(cast, rule) })
+    if claims.is_empty() {
+      answers.set(key, none)
+    } else {
+      answers.set(key, answer_for(claims, rule, name => {
+        if revisions.get(name) is some(revision) { revision.source } else { sources.get(name) }
+      }))
+    }
   }
 
   answers
