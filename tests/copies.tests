@@ -1,25 +1,42 @@
-// Copies of sources, as a user sees them. Each test starts from the same three catalogs.
+// Copies of sources, as a user sees them. Each test starts from one of the three maps that come
+// first here, and names it in its first line.
 
-import agreement { Agreement, Change, Rule, Source }
+import agreement { Agreement, Change, Source }
+import ./helpers { catalogs, empty_map }
 
 // Bolt is disputed, nut is settled on 10, pin is settled on 5, and clip is short of evidence.
-fn catalogs() -> Agreement<Text, Int> {
-  var grams = Agreement<Text, Int>.new(Rule { support: 3, lead: 2 })
-  grams.add_source("Acme", 3, group: "feed")
-  grams.add_source("Bolton", 2, group: "feed")
-  grams.add_source("Corey", 2)
-  for source in ["Acme", "Bolton"] { grams.submit(source, "bolt", 40) }
-  grams.submit("Corey", "bolt", 42)
-  for source in ["Acme", "Bolton", "Corey"] { grams.submit(source, "nut", 10) }
-  grams.submit("Acme", "pin", 5)
+fn catalogs_with_clip() -> Agreement<Text, Int> {
+  var grams = catalogs()
   grams.submit("Bolton", "clip", 7)
+  grams
+}
+
+// Acme is in the group that a copy of Corey would make, and they agree on the nut.
+fn name_taken() -> Agreement<Text, Int> {
+  var grams = empty_map()
+  grams.add_source("Acme", 3, group: "Corey and copies")
+  grams.add_source("Corey", 2)
+  for source in ["Acme", "Corey"] { grams.submit(source, "nut", 10) }
+  grams
+}
+
+// The washer is short of evidence, on the word of Corey and its copy.
+fn resold_washer() -> Agreement<Text, Int> {
+  var grams = empty_map()
+  grams.add_source("Corey", 2)
+  grams.submit("Corey", "washer", 3)
+  _ = grams.copy_source("Corey", "Dunn", 2)
   grams
 }
 
 fn acme_claims() -> Map<Text, Int> { Map.of_pairs([("bolt", 40), ("nut", 10), ("pin", 5)]) }
 
+fn washer_settles() -> List<Change<Text, Int>> {
+  [Change { key: "washer", before: :short_of_evidence, after: :settled(3) }]
+}
+
 test "a copy has its own weight, and its original's group and claims" {
-  var grams = catalogs()
+  var grams = catalogs_with_clip()
   expect grams.copy_source("Acme", "Dunn", 1).is_empty()
   expect grams.sources()["Dunn"] == Source { weight: 1, group: "feed" }
   expect grams.claims_by("Dunn") == acme_claims()
@@ -28,7 +45,7 @@ test "a copy has its own weight, and its original's group and claims" {
 }
 
 test "a copy returns the keys whose answer changed, and not those whose support did" {
-  var grams = catalogs()
+  var grams = catalogs_with_clip()
   expect grams.copy_source("Bolton", "Dunn", 4).sorted_by(change => change.key) == [
     Change { key: "bolt", before: :disputed, after: :settled(40) },
     Change { key: "clip", before: :short_of_evidence, after: :settled(7) },
@@ -39,7 +56,7 @@ test "a copy returns the keys whose answer changed, and not those whose support 
 }
 
 test "a copy and its original don't follow each other's claims or weights" {
-  var grams = catalogs()
+  var grams = catalogs_with_clip()
   _ = grams.copy_source("Bolton", "Dunn", 4)
   grams.submit("Bolton", "clip", 8)
   grams.withdraw("Dunn", "nut")
@@ -54,7 +71,7 @@ test "a copy and its original don't follow each other's claims or weights" {
 }
 
 test "a copy outlives its original, and can be copied in its turn" {
-  var grams = catalogs()
+  var grams = catalogs_with_clip()
   _ = grams.copy_source("Acme", "Dunn", 3)
   expect grams.apply([:remove_source("Acme")]).is_empty()
   expect grams.claims_by("Dunn") == acme_claims()
@@ -63,16 +80,16 @@ test "a copy outlives its original, and can be copied in its turn" {
 }
 
 test "an unknown original is refused ahead of a name that's taken, and neither changes anything" {
-  var grams = catalogs()
+  var grams = catalogs_with_clip()
   expect grams.copy_source("Nobody", "Dunn", 4) fails :unknown("Nobody")
   expect grams.copy_source("Nobody", "Corey", 4) fails :unknown("Nobody")
   expect grams.copy_source("Acme", "Corey", 4) fails :duplicate("Corey")
   expect grams.copy_source("Acme", "Acme", 4) fails :duplicate("Acme")
-  expect grams == catalogs()
+  expect grams == catalogs_with_clip()
 }
 
 test "an original with no claims gives a copy with none" {
-  var grams = catalogs()
+  var grams = catalogs_with_clip()
   grams.add_source("Eaton", 2, group: "web")
   expect grams.copy_source("Eaton", "Dunn", 0).is_empty()
   expect grams.sources()["Dunn"] == Source { weight: 0, group: "web" }
@@ -80,7 +97,7 @@ test "an original with no claims gives a copy with none" {
 }
 
 test "a source with no group can't settle a key by being copied" {
-  var grams = catalogs()
+  var grams = catalogs_with_clip()
   grams.submit("Corey", "washer", 2)
   expect grams.copy_source("Corey", "Dunn", 2).is_empty()
   expect grams.copy_source(each("Corey", "Dunn"), "Eaton", 2).is_empty()
@@ -91,14 +108,14 @@ test "a source with no group can't settle a key by being copied" {
 }
 
 test "a heavier copy of a source with no group counts in its place" {
-  var grams = catalogs()
+  var grams = catalogs_with_clip()
   expect grams.copy_source("Corey", "Dunn", 5)
     == [Change { key: "bolt", before: :disputed, after: :settled(42) }]
   expect grams.support("bolt")[42] == 5 and grams.source("Corey")?.weight == 2
 }
 
 test "the group that's made for a copy takes in no other source" {
-  var grams = catalogs()
+  var grams = catalogs_with_clip()
   _ = grams.set_group("Acme", "Corey and copies (Dunn, 2)")
   _ = grams.set_group("Bolton", "Corey and copies")
   expect grams.copy_source("Corey", "Dunn", 2).is_empty()
@@ -106,15 +123,6 @@ test "the group that's made for a copy takes in no other source" {
   for name in ["Corey", "Dunn"] {
     expect grams.source(name)?.group == "Corey and copies (Dunn, 2) (Dunn, 2)"
   }
-}
-
-// Acme is in the group that a copy of Corey would make, and they agree on the nut.
-fn name_taken() -> Agreement<Text, Int> {
-  var grams = Agreement<Text, Int>.new(Rule { support: 3, lead: 2 })
-  grams.add_source("Acme", 3, group: "Corey and copies")
-  grams.add_source("Corey", 2)
-  for source in ["Acme", "Corey"] { grams.submit(source, "nut", 10) }
-  grams
 }
 
 test "a copy's group gets a longer name while a source is in one with the plain name" {
@@ -142,7 +150,7 @@ test "a copy's group gets the plain name once the source that had it is removed"
 }
 
 test "the group that's made for a copy can be left, and outlasts the copy" {
-  var grams = catalogs()
+  var grams = catalogs_with_clip()
   _ = grams.copy_source("Corey", "Dunn", 2)
   _ = grams.set_group("Dunn", none)
   expect grams.support("bolt")[42] == 4
@@ -151,29 +159,16 @@ test "the group that's made for a copy can be left, and outlasts the copy" {
 }
 
 test "an empty group name is a group that a copy joins" {
-  var grams = catalogs()
+  var grams = catalogs_with_clip()
   _ = grams.set_group("Corey", "")
   _ = grams.copy_source("Corey", "Dunn", 2)
   for name in ["Corey", "Dunn"] { expect grams.source(name)?.group == "" }
 }
 
 test "a refused copy gives its original no group" {
-  var grams = catalogs()
+  var grams = catalogs_with_clip()
   expect grams.copy_source("Corey", "Acme", 2) fails :duplicate("Acme")
-  expect grams == catalogs()
-}
-
-// The washer is short of evidence, on the word of Corey and its copy.
-fn resold_washer() -> Agreement<Text, Int> {
-  var grams = Agreement<Text, Int>.new(Rule { support: 3, lead: 2 })
-  grams.add_source("Corey", 2)
-  grams.submit("Corey", "washer", 3)
-  _ = grams.copy_source("Corey", "Dunn", 2)
-  grams
-}
-
-fn washer_settles() -> List<Change<Text, Int>> {
-  [Change { key: "washer", before: :short_of_evidence, after: :settled(3) }]
+  expect grams == catalogs_with_clip()
 }
 
 test "an original that's moved leaves its copy behind, and then they add up" {

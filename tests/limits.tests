@@ -1,11 +1,12 @@
 // Behavior that could surprise a user, most of which README.md lists under Limits. Each test starts
 // from `two_catalogs`.
 
-import agreement { Agreement, Change, Rule, Source, Step }
+import agreement { Agreement, Change, Source, Step }
+import ./helpers { empty_map }
 
 // Bolt and nut are both settled on 40, and either source alone would settle them.
 fn two_catalogs() -> Agreement<Text, Int> {
-  var grams = Agreement<Text, Int>.new(Rule { support: 3, lead: 2 })
+  var grams = empty_map()
   for source in ["Acme", "Corey"] {
     grams.add_source(source, 3)
     for key in ["bolt", "nut"] { grams.submit(source, key, 40) }

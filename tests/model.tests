@@ -4,6 +4,7 @@
 import agreement { Agreement, Answer, Change, Reason, Rule, Source, Step, UpdateError, Weight }
 import ./draws { CallDraw, Draw, Round, World }
 import ./draws { large_world, long_run, many_rounds, many_updates, pick, small_world }
+import ./helpers { failure_of }
 
 data Claim<K: Key + Copy + Owned, V: Key + Copy + Owned> { source: Text, key: K, value: V }
 
@@ -248,11 +249,6 @@ fn Trial.expect_same(self) {
 
   // Single calls that only add what the model has now would have made the very same map.
   expect map == model.rebuilt()
-}
-
-fn failure_of<T, K: Owned>(run: fn() -> T fails UpdateError<K>) -> UpdateError<K>? {
-  _ = run() catch error { return error }
-  none
 }
 
 type Part = bolt | nut | washer

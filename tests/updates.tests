@@ -1,19 +1,7 @@
-// Updates, as a user sees them. Each test starts from the same three catalogs.
+// Updates, as a user sees them. Each test starts from `catalogs`, in helpers.tests.
 
-import agreement { Agreement, Answer, Change, Rule, Source, Step, UpdateError }
-
-// Bolt is disputed, nut is settled on 10, and pin is settled on 5.
-fn catalogs() -> Agreement<Text, Int> {
-  var grams = Agreement<Text, Int>.new(Rule { support: 3, lead: 2 })
-  grams.add_source("Acme", 3, group: "feed")
-  grams.add_source("Bolton", 2, group: "feed")
-  grams.add_source("Corey", 2)
-  for source in ["Acme", "Bolton"] { grams.submit(source, "bolt", 40) }
-  grams.submit("Corey", "bolt", 42)
-  for source in ["Acme", "Bolton", "Corey"] { grams.submit(source, "nut", 10) }
-  grams.submit("Acme", "pin", 5)
-  grams
-}
+import agreement { Agreement, Answer, Change, Source, Step, UpdateError }
+import ./helpers { catalogs, failure_of }
 
 fn change(key: Str, before: Answer<Int>, after: Answer<Int>) -> Change<Text, Int> {
   Change { key, before, after }
@@ -31,14 +19,9 @@ fn expect_changes(
 
 fn expect_refusal(steps: [Step<Text, Int>], expected: UpdateError<Text>) {
   var grams = catalogs()
-  expect refusal(() => grams.preview(steps)) == expected
-  expect refusal(() => grams.apply(steps)) == expected
+  expect failure_of(() => grams.preview(steps)) == expected
+  expect failure_of(() => grams.apply(steps)) == expected
   expect grams == catalogs()
-}
-
-fn refusal(run: fn() -> List<Change<Text, Int>> fails UpdateError<Text>) -> UpdateError<Text>? {
-  _ = run() catch error { return error }
-  none
 }
 
 fn lists_with(grams: Agreement<Text, Int>, key: Str) -> Int {
