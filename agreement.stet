@@ -119,7 +119,7 @@ pub fn Agreement.set_weight(edit self, source: Str, weight: Weight) -> List<Chan
   claim only_source_changed(old self, self, source)
 
   // Only this source's keys are recounted.
-  claim before votes_for<V>(claims, _) { claims.has(source) }
+  claim before votes_for<K, V>(claims, _, _) { claims.has(source) }
   claim votes.tally.calls.size <= (old self).key_count(source)
 
   current = @sources.get(source) else fail :unknown(source)
@@ -141,7 +141,7 @@ pub fn Agreement.set_group(edit self, source: Str, group: Str?) -> List<Change<K
   claim only_source_changed(old self, self, source)
 
   // Only this source's keys are recounted.
-  claim before votes_for<V>(claims, _) { claims.has(source) }
+  claim before votes_for<K, V>(claims, _, _) { claims.has(source) }
   claim votes.tally.calls.size <= (old self).key_count(source)
 
   current = @sources.get(source) else fail :unknown(source)
@@ -157,7 +157,7 @@ pub fn Agreement.submit(edit self, source: Str, key: K, take value: V) fails Sou
   if not @sources.has(source) { fail :unknown(source) }
   @claims.get_or_insert(key, Map()).set(source, value)
   @keys_by_source[source].add(key)
-  @lists.set(key, answer_for(@claims[key], @rule, name => @sources.get(name)))
+  @lists.set(key, answer_for<K, V>(@claims[key], @sources, @rule))
 }
 
 // Takes back a source's claim about a key, if it has one.
@@ -175,7 +175,7 @@ pub fn Agreement.withdraw(edit self, source: Str, key: K) fails SourceError {
     @lists.set(key, none)
   } else {
     free_spare_room(edit claims, claims.size + 1)
-    @lists.set(key, answer_for(claims, @rule, name => @sources.get(name)))
+    @lists.set(key, answer_for<K, V>(claims, @sources, @rule))
   }
 }
 
@@ -271,5 +271,5 @@ pub fn Agreement.support(self, key: K) -> Map<V, Support> {
     each_vote_is_a_claim(claims, @sources)
   }
 
-  votes.tally(votes_for(claims, name => @sources.get(name)))
+  votes.tally(votes_for<K, V>(claims, @sources))
 }

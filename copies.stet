@@ -38,7 +38,7 @@ pub fn Agreement.copy_source(
   claim if succeeds and weight <= (old @sources)[original].weight { votes.tally.calls.size == 0 }
 
   // Only the copy's keys are recounted, which are the original's.
-  claim before votes_for<V>(claims, _) { claims.has(name) }
+  claim before votes_for<K, V>(claims, _, _) { claims.has(name) }
   claim votes.tally.calls.size <= (old self).key_count(original)
 
   current = @sources.get(original) else fail :unknown(original)

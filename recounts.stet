@@ -2,28 +2,34 @@
 
 part of agreement
 
-// `source_of` looks up a source by its name. An update's are those that it will leave, which aren't
-// stored yet.
-fn answer_for<V: Key + Copy + Owned>(
+// An update passes its revisions, so as to count with the sources that it hasn't stored yet.
+fn answer_for<K: Key + Copy + Owned, V: Key + Copy + Owned>(
   claims: Map<Text, V>,
+  sources: Map<Text, Source>,
   rule: Rule,
-  source_of: pure fn(Str) -> read Source?,
+  revisions: Map<Text, Revision<K, V>> = Map(),
 ) -> Answer<V> {
-  proved require every name, _ in claims { source_of(name) is not none }
-  claim verdict.is_right(result, votes_with(claims, source_of), rule)
+  proved require every name, _ in claims { revised_source(revisions, sources, name) is not none }
+  claim verdict.is_right(result, revised_votes(claims, revisions, sources), rule)
+  claim if revisions.is_empty() {
+    verdict.is_right(result, current_votes(claims, sources), rule)
+  }
 
-  verdict.decide(votes_for(claims, source_of), rule)
+  verdict.decide(votes_for(claims, sources, revisions), rule)
 }
 
-fn votes_for<V: Key + Copy + Owned>(
+fn votes_for<K: Key + Copy + Owned, V: Key + Copy + Owned>(
   claims: Map<Text, V>,
-  source_of: pure fn(Str) -> read Source?,
+  sources: Map<Text, Source>,
+  revisions: Map<Text, Revision<K, V>> = Map(),
 ) -> List<Vote<V>> {
-  proved require every name, _ in claims { source_of(name) is not none }
-  claim identical(result, votes_with(claims, source_of))
+  proved require every name, _ in claims { revised_source(revisions, sources, name) is not none }
+  claim identical(result, revised_votes(claims, revisions, sources))
+  claim if revisions.is_empty() { identical(result, current_votes(claims, sources)) }
 
   claims.map((name, value) => {
-    source = source_of(name) else panic("a source that has a claim is known")
+    found = if revisions.get(name) is some(revision) { revision.source } else { sources.get(name) }
+    source = found else panic("a source that's removed has no claims")
     Vote { value, weight: source.weight, group: source.group }
   })
 }
@@ -35,7 +41,7 @@ fn Agreement.replace_and_recount(edit self, name: Str, take source: Source) -> L
   proved require @sources.has(name)
   claim @source(name) == old source and only_source_changed(old self, self, name)
   claim are_the_changes(result, old self, self)
-  claim before votes_for<V>(claims, _) { claims.has(name) }
+  claim before votes_for<K, V>(claims, _, _) { claims.has(name) }
   claim votes.tally.calls.size <= (old self).key_count(name)
 
   keys = @keys_by_source[name]
@@ -79,8 +85,7 @@ fn Agreement.replace_and_recount(edit self, name: Str, take source: Source) -> L
     }
 
     before = @lists.get(key) else panic("a key that has a claim is in a list")
-    after = answer_for(@claims[key], @rule, voter => @sources.get(voter))
-    prove verdict.is_right(after, current_votes(@claims[key], @sources), @rule)
+    after = answer_for<K, V>(@claims[key], @sources, @rule)
     if after != before {
       @lists.set(key, after)
       changes.push(Change { key, before, after })

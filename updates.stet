@@ -200,13 +200,10 @@ fn recount<K: Key + Copy + Owned, V: Key + Copy + Owned>(
       is_recounted(listed, touched[done], revisions, sources, rule)
     }
 
-    if claims.is_empty() {
-      answers.set(key, none)
-    } else {
-      answers.set(key, answer_for(claims, rule, name => {
-        if revisions.get(name) is some(revision) { revision.source } else { sources.get(name) }
-      }))
-    }
+    answers.set(
+      key,
+      if claims.is_empty() { none } else { answer_for(claims, sources, rule, revisions) },
+    )
   }
 
   answers

@@ -1,14 +1,6 @@
-// Terms and lemmas for the votes that a key's claims make.
+// Lemmas about the votes that a key's claims make.
 
 part of agreement
-
-// The votes that the claims make, if `source_of` gives each source's weight and group.
-spec fn votes_with<V: Key + Copy + Owned>(
-  claims: Map<Text, V>,
-  source_of: pure fn(Str) -> read Source?,
-) -> [Vote<V>] {
-  claims.entry_list().map(entry => vote_by(source_of(entry.key), entry.value))
-}
 
 proof fn other_sources_are_ignored<V: Key + Copy + Owned>(
   claims: Map<Text, V>,
