@@ -20,7 +20,8 @@ const update_time_limit = 15s
 const copy_time_limit = 8s
 
 data WrongResult { stage: Text }
-data TooSlow { stage: Text, rounds_done: Int }
+data TooSlow { stage: Text, took: Duration, limit: Duration }
+data OutOfTime { stage: Text, rounds_done: Int }
 
 fn stage(name: Str, run: fn() -> Bool fails SourceError | UpdateError<Int>) {
   start = Clock.monotonic()
@@ -35,14 +36,15 @@ fn limited_stage(
 ) {
   start = Clock.monotonic()
   stage(name, run)
-  if Clock.monotonic() - start > limit { fail TooSlow { stage: name, rounds_done: 0 } }
+  took = Clock.monotonic() - start
+  if took > limit { fail TooSlow { stage: name, took, limit } }
 }
 
 fn quick_stage(name: Str, round: fn(Int) -> Bool fails SourceError | UpdateError<Int>) {
   start = Clock.monotonic()
   for n in 0..round_count {
     if not round(n) { fail WrongResult { stage: name } }
-    if Clock.monotonic() - start > time_limit { fail TooSlow { stage: name, rounds_done: n } }
+    if Clock.monotonic() - start > time_limit { fail OutOfTime { stage: name, rounds_done: n } }
   }
 
   Console.print("{name}, {round_count} times: {Clock.monotonic() - start}")
@@ -63,7 +65,9 @@ fn large_update(
   }
 }
 
-fn many_keys() {
+// Makes a map with a million keys and 200,000 idle sources. The multiples of 4 are disputed, at 3
+// against 4, and the others are settled on 40. "scale" has a weight of 0, and claims only key 0.
+fn large_map() -> Agreement<Int, Int> {
   var map = Agreement<Int, Int>.new(Rule { support: 4, lead: 2 })
   map.add_source("acme", 3, group: "feed")
   map.add_source("bolton", 2, group: "feed")
@@ -84,10 +88,16 @@ fn many_keys() {
     map.set_weight("corey", 4).size == key_count / 4 and map.disputed().size == key_count / 4
   })
 
-  small_calls(edit map)
-  updates(edit map)
-  copies(edit map)
+  quick_stage("adding a source", n => {
+    map.add_source("idle {n}", 1, group: "feed")
+    map.source("idle {n}") is not none
+  })
 
+  map.submit("scale", 0, 40)
+  map
+}
+
+fn withdraw_every_claim(take map: Agreement<Int, Int>) {
   stage("withdrawing every claim", () => {
     for source in ["acme", "bolton", "corey", "scale"] {
       for key in 0..key_count { map.withdraw(source, key) }
@@ -97,14 +107,9 @@ fn many_keys() {
   })
 }
 
-// None of these may take longer because the map is large. Key 0 starts disputed, at 3 against 4.
-fn small_calls(edit map: Agreement<Int, Int>) {
-  quick_stage("adding a source", n => {
-    map.add_source("idle {n}", 1, group: "feed")
-    map.source("idle {n}") is not none
-  })
-
-  map.submit("scale", 0, 40)
+// None of these may take longer because the map is large.
+fn small_calls() {
+  var map = large_map()
   quick_stage("new weights for a source with one key", _ => {
     map.set_weight("scale", 9).size == 1 and map.set_weight("scale", 0).size == 1
   })
@@ -128,10 +133,14 @@ fn small_calls(edit map: Agreement<Int, Int>) {
     lists = [map.settled().has(key), map.disputed().has(key), map.short_of_evidence().has(key)]
     lists.count(is_listed => is_listed) == 1
   })
+
+  withdraw_every_claim(map)
 }
 
-// Key 0 starts settled, with the help of "scale". The other multiples of 4 start disputed.
-fn updates(edit map: Agreement<Int, Int>) {
+fn updates() {
+  var map = large_map()
+  _ = map.set_weight("scale", 3)  // Key 0 is now settled, with its help.
+
   leave: List<Step<Int, Int>> = [:remove_source("scale"), :withdraw("acme", 1)]
   come_back: List<Step<Int, Int>> = [
     :add_source("scale", 0, "feed"),
@@ -154,10 +163,16 @@ fn updates(edit map: Agreement<Int, Int>) {
 
   edition: Step<Int, Int> = :edition("corey", List.filled_by(key_count, key => (key, 41)))
   large_update("an edition with every key", edit map, [edition], key_count)
+  withdraw_every_claim(map)
 }
 
-// Every key starts settled by "corey", at a weight of 999.
-fn copies(edit map: Agreement<Int, Int>) {
+fn copies() {
+  var map = large_map()
+
+  // "corey" now settles every key on a value of its own, which a heavier copy of another overturns.
+  entries = List.filled_by(key_count, key => (key, 41))
+  _ = map.apply([:set_weight("scale", 3), :set_weight("corey", 999), :edition("corey", entries)])
+
   remove: List<Step<Int, Int>> = [:remove_source("reseller")]
 
   // Only the first round has to find a name for a new group.
@@ -170,6 +185,7 @@ fn copies(edit map: Agreement<Int, Int>) {
   })
 
   stage("removing that copy", () => map.apply(remove).size == key_count)
+  withdraw_every_claim(map)
 }
 
 // A million claims from 1,000 sources in groups of two, which all cover the same keys.
@@ -286,8 +302,9 @@ fn previews_after(crowd: Int, leaves_by_edition: Bool) -> Duration {
 fn once_crowded_keys() {
   limit = previews_after(1, false) * 10 + 1s
   for leaves_by_edition in [false, true] {
-    if previews_after(5_000, leaves_by_edition) > limit {
-      fail TooSlow { stage: "previews on keys that were once crowded", rounds_done: 0 }
+    took = previews_after(5_000, leaves_by_edition)
+    if took > limit {
+      fail TooSlow { stage: "previews on keys that were once crowded", took, limit }
     }
   }
 }
@@ -324,7 +341,9 @@ fn copies_in(company: Company) {
 }
 
 fn main() {
-  many_keys()
+  small_calls()
+  updates()
+  copies()
   many_sources()
   many_catalogs()
   many_resellers()
