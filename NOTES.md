@@ -11,7 +11,7 @@
 8. An applied update leaves what its steps would have left one by one.
 9. A preview changes nothing, and says just what applying would, whether that's changes or an error.
 10. A new copy has exactly the claims that its original has, and is in one group with it, so that rule 2 covers them.
-11. A call visits only the keys that it names, and those of the sources that it reweighs, regroups, copies, replaces or removes. That goes for an update too, which doesn't recount a key for every step that touches it.
+11. A call that changes the map visits only the keys that it names, and those of the sources that it reweighs, regroups, copies, replaces or removes. That goes for an update too, which doesn't recount a key for every step that touches it.
 12. Apart from the tables that have to grow now and then, a copy's time and memory don't depend on sources that have none of its keys. If it's no heavier than its original, they don't depend on the other sources at all. At any weight, it needs about the memory that submitting its claims would, apart from the changes that it returns.
 13. What a preview or an update costs depends on the claims that its keys have now, and not on those that they once had.
 

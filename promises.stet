@@ -94,7 +94,8 @@ pub proof fn settled_values_are_backed<K: Key + Copy + Owned, V: Key + Copy + Ow
 }
 
 // However many sources of one group claim a value, they can't give it more than their highest
-// weight, nor settle it if that's too little.
+// weight, nor settle it if that's too little. `votes.copies_never_add_up` adds that they give it
+// exactly that.
 pub proof fn copies_count_once<K: Key + Copy + Owned, V: Key + Copy + Owned>(
   map: Agreement<K, V>,
   key: K,
