@@ -61,6 +61,8 @@ pub proof fn history_is_ignored<K: Key + Copy + Owned, V: Key + Copy + Owned>(
   claim a.answer(key) == b.answer(key)
 
   same_claims_give_same_support(a, b, key)
+
+  // The same support leaves only one right answer.
   verdict.one_right_answer(
     a.votes_about(key),
     b.votes_about(key),

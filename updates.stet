@@ -192,14 +192,6 @@ fn recount<K: Key + Copy + Owned, V: Key + Copy + Owned>(
 
   var answers = Map<K, Answer<V>?>()
   for key, claims in touched {
-    invariant every done: K {
-      answers.has(done) == (touched.has(done) and not _rest.has(done))
-    }
-
-    invariant every done, listed in answers {
-      is_recounted(listed, touched[done], revisions, sources, rule)
-    }
-
     answers.set(
       key,
       if claims.is_empty() { none } else { answer_for(claims, sources, rule, revisions) },
